@@ -30,11 +30,54 @@ pub fn Offer.is_met_by(self, keys: Set<Key>) -> Bool {
   }
 }
 
-// Returns the licenses in the order that they're written, with any repeats.
-pub fn Offer.licenses(self) -> List<License> {
+pub spec fn mentions(offer: Offer, key: Key) -> Bool {
+  match offer {
+    :single(license) => license.key == key
+    :all_of(parts) | :one_of(parts) => any part in parts { mentions(part, key) }
+  }
+}
+
+// Returns the name of each license on offer, by its key, in the order that they're written.
+pub fn Offer.names(self) -> Map<Key, Text> {
+  claim every key: Key { result.has(key) == mentions(self, key) }
+
+  var names = Map<Key, Text>()
+  @add_names(edit names)
+  names
+}
+
+fn Offer.add_names(self, edit names: Map<Key, Text>) {
+  claim every key: Key {
+    names.has(key) == ((old names).has(key) or mentions(self, key))
+  }
+
   match self {
-    :single(license) => [license]
-    :all_of(parts) | :one_of(parts) => parts.flat_map(part => part.licenses())
+    :single(license) => names[license.key] = license.name
+    :all_of(parts) | :one_of(parts) => for at, part in parts {
+      invariant every key: Key {
+        names.has(key) == ((old names).has(key) or any i in 0..at { mentions(parts[i], key) })
+      }
+
+      part.add_names(edit names)
+    }
+  }
+}
+
+// If one set of licenses is enough and another isn't, then the second lacks one of the first's
+// that's on offer.
+pub proof fn lacks_a_license(enough: Set<Key>, short: Set<Key>, offer: Offer) {
+  claim if is_enough(enough, offer) and not is_enough(short, offer) {
+    any key in enough { mentions(offer, key) and not short.has(key) }
+  }
+
+  if offer is :all_of(parts) | :one_of(parts) {
+    prove every part in parts {
+      if is_enough(enough, part) and not is_enough(short, part) {
+        any key in enough { mentions(part, key) and not short.has(key) }
+      }
+    } by {
+      lacks_a_license(enough, short, part)
+    }
   }
 }
 

@@ -23,7 +23,7 @@ test "operators are whole words, in any case" {
 }
 
 test "a license with an exception is one license" {
-  expect parse_offer("GPL-2.0  with Classpath OR MIT").licenses().map(license => license.key)
+  expect parse_offer("GPL-2.0  with Classpath OR MIT").names().keys()
     == ["gpl-2.0 with classpath", "mit"]
   expect parse_license(" GPL-2.0 with  Classpath")?.name == "GPL-2.0 WITH Classpath"
 }
