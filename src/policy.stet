@@ -12,7 +12,7 @@ pub type Policy {
 data PolicyFile is Json { prefer: List<Text>, forbid: List<Text> = [] }
 
 pub fn parse(source: [u8]) -> Policy {
-  file = json.decode_strict<PolicyFile>(source) catch e { fail Mistake { message: "{e}" } }
+  file = mistake.decode<PolicyFile>(source)
   Policy.new(licenses_named(file.prefer), licenses_named(file.forbid))
 }
 

@@ -1,0 +1,106 @@
+// The fixed list of products and components, and which components ship in each product.
+import graph
+import json { Json }
+import unicode
+import ./license { Key, License, parse_license }
+import ./mistake { Mistake }
+
+// A line break in a name or a copyright line could pass for the start of another credit.
+pub type Line = Text where is_one_line(it), "must be one line, and not blank"
+
+// A product's name becomes part of a file's.
+pub type ProductName = Text
+  where is_one_line(it) and not it.has('/') and not it.has('\\'), "must be one line, with no slash"
+
+pub data Inventory is Json {
+  products: Map<ProductName, Product>,
+  components: Map<Line, Component>,
+  texts: Map<Key, Text> = Map(),  // The standard text of each license.
+}
+
+pub data Product is Json { ships: List<Line> = [], builds_with: List<Line> = [] }
+
+pub data Component is Json {
+  license: Text = "",  // It's only read if the component ships, so a build tool's can be anything.
+  copyrights: List<Line> = [],
+  texts: Map<Key, Text> = Map(),  // Its own wording of a license, in place of the standard text.
+  ships: List<Line> = [],
+  builds_with: List<Line> = [],
+}
+
+fn is_one_line(text: Str) -> Bool {
+  not unicode.trim(text).is_empty()
+    and not text.chars.any(
+      c => c is '\0'..='\u{8}' | '\n'..='\u{1f}' | '\u{7f}'..='\u{9f}' | '\u{2028}' | '\u{2029}'
+    )
+}
+
+pub fn parse(source: [u8]) -> Inventory {
+  var inventory = mistake.decode<Inventory>(source)
+  check_file_names(inventory.products.keys())
+  inventory.texts = by_key(inventory.texts, "texts")
+  for name, edit component in inventory.components {
+    component.texts = by_key(component.texts, "components.{name}.texts")
+  }
+
+  inventory
+}
+
+// On a disk that ignores case, one such product's file would replace the other's.
+fn check_file_names(products: [ProductName]) {
+  var seen = Map<Text, Text>()
+  for name in products {
+    key = unicode.name_key(name)
+    if seen.get(key) is some(earlier) {
+      fail Mistake {
+        message: "the products {json.quote(earlier)} and {json.quote(name)} could share a file",
+      }
+    }
+
+    seen[key] = name
+  }
+}
+
+// Turns the license names that people wrote into keys. `place` says where they are in the file.
+fn by_key(texts: Map<Text, Text>, place: Str) -> Map<Key, Text> {
+  var keyed = Map<Key, Text>()
+  for name, text in texts {
+    license = parse_license(name)
+      else fail Mistake { message: "{place}: {json.quote(name)} isn't the name of one license" }
+    if keyed.has(license.key) {
+      fail Mistake { message: "{place}: {license.name} has two texts" }
+    }
+
+    keyed[license.key] = text
+  }
+
+  keyed
+}
+
+// Whether the component named `user` brings the one named `used` along wherever it ships.
+pub spec fn Inventory.brings(self, user: Line, used: Line) -> Bool {
+  @components.get(user) is some(component) and component.ships.has(used)
+}
+
+// Returns the names of all that ships in a product, nearest first. That includes any name that a
+// link gives and the inventory lacks.
+pub fn Inventory.shipped(self, product: Product) -> Set<Line> {
+  // Nothing that ships is left out.
+  claim every name in product.ships { result.has(name) }
+  claim every user in result {
+    if @components.get(user) is some(component) {
+      every used in component.ships { result.has(used) }
+    }
+  }
+
+  // Each is there because of a chain of shipping links from the product, so build tools aren't.
+  claim every at, name in result.keys() {
+    product.ships.has(name) or any i in 0..at { @brings(result.keys()[i], name) }
+  }
+
+  graph.reachable(product.ships, name => @shipped_with(name))
+}
+
+fn Inventory.shipped_with(self, name: Line) -> List<Line> {
+  if @components.get(name) is some(component) { component.ships } else { [] }
+}

@@ -1,0 +1,82 @@
+const sample = """
+  \{
+    "products": \{
+      "app": \{"ships": ["ui", "net"], "builds_with": ["compiler"]},
+      "sdk": \{"ships": ["compiler"]},
+      "loop": \{"ships": ["hen", "hen"]},
+      "empty": \{}
+    },
+    "components": \{
+      "ui": \{"ships": ["zip"], "builds_with": ["linter", "not listed"]},
+      "net": \{"ships": ["zip", "ghost"]},
+      "zip": \{},
+      "compiler": \{"ships": ["runtime"]},
+      "runtime": \{},
+      "linter": \{},
+      "hen": \{"ships": ["egg", "hen"]},
+      "egg": \{"ships": ["hen"]}
+    }
+  }
+  """
+
+fn shipped_in(product: Str) -> List<Line> {
+  inventory = parse(sample)
+  inventory.shipped(inventory.products[product]).keys()
+}
+
+test "shipping links are followed, and a build tool is skipped with all that it brings" {
+  expect shipped_in("app") == ["ui", "net", "zip", "ghost"]
+  expect shipped_in("empty") == []
+}
+
+test "one product's build tool can ship in another" {
+  expect shipped_in("sdk") == ["compiler", "runtime"]
+}
+
+test "components that use each other ship once" { expect shipped_in("loop") == ["hen", "egg"] }
+
+test "a text is found whatever the case of its license's name" {
+  inventory = parse(
+    `{"products": {}, "components": {"a": {"texts": {"Zlib": "own"}}}, "texts": {"MIT": "usual"}}`
+  )
+  expect inventory.texts["mit"] == "usual" and inventory.components["a"].texts["zlib"] == "own"
+}
+
+fn mistake_in(products: Str = "", components: Str = "") -> Text? {
+  _ = parse(`{"products": {` + products + `}, "components": {` + components + "}}") catch e {
+    return e.message
+  }
+
+  none
+}
+
+test "a product's name has to make a file's name of its own" {
+  expect mistake_in(products: `"Café 2.0": {}`) is none
+  expect mistake_in(products: `"../up": {}`)
+    == "products.../up: line 1: its name must be one line, with no slash"
+  expect mistake_in(products: each(`"": {}`, `"a\\b": {}`, `"a\u0000": {}`)) is not none
+  expect mistake_in(products: `"App": {}, "app": {}`)
+    == `the products "App" and "app" could share a file`
+}
+
+test "a component that's unclear is refused" {
+  (components, message) = each(
+    (`"a": {}, "a": {}`, "components.a: line 1: appears twice"),
+    (
+      `"a": {"ship": ["b"]}`,
+      "components.a.ship: line 1: ship isn't allowed here. Did you mean ships?",
+    ),
+    (`"a\nb": {}`, "components.a\\nb: line 1: its name must be one line, and not blank"),
+    (
+      `"a": {"copyrights": ["one\ntwo"]}`,
+      "components.a.copyrights[0]: line 1: must be one line, and not blank",
+    ),
+    (
+      `"a": {"copyrights": [" "]}`,
+      "components.a.copyrights[0]: line 1: must be one line, and not blank",
+    ),
+    (`"a": {"texts": {"MIT": "x", "mit": "y"}}`, "components.a.texts: mit has two texts"),
+    (`"a": {"texts": {"A B": "x"}}`, `components.a.texts: "A B" isn't the name of one license`),
+  )
+  expect mistake_in(components: components) == message
+}
