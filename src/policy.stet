@@ -1,6 +1,6 @@
 // The company's preference table, and choosing licenses by it.
 import json { Json }
-import ./license { Key, License, Offer, is_enough, lacks_a_license, parse_license }
+import ./license { Key, License, Offer, is_enough, lacks_a_license, mentions, parse_license }
 import ./mistake { Mistake }
 
 pub type Policy {
@@ -81,6 +81,10 @@ pub fn Policy.choose(self, offer: Offer) -> Set<Key>? {
   }
 
   claim if result is some(chosen) { @is_best(chosen, offer) }
+  claim if result is some(chosen) {
+    every key in chosen { mentions(offer, key) }
+  }
+
   claim if result is none {
     every other: Set<Key> { not @accepts(other, offer) }
   }

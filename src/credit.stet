@@ -1,0 +1,123 @@
+// Crediting one component: which licenses it's used under, and with which texts.
+import unicode
+import ./inventory { Component, Inventory, Line }
+import ./license { Key, Offer, mentions, parse_offer }
+import ./policy { Policy }
+import ./wordings { Wordings, same_words }
+
+pub data Credit { name: Line, copyrights: List<Line>, terms: List<Terms> }
+
+// A chosen license. `text_at` is the position of its text among those of the notices file.
+pub data Terms { key: Key, name: Text, text_at: Size }
+
+// Why a component can't be credited.
+pub type Problem =
+  | not_in_inventory
+  | no_license
+  | unreadable_license(written: Text, reason: Text)
+  | no_acceptable_choice(written: Text, forbidden: List<Text>, unlisted: List<Text>)
+  | no_text(license: Text)
+  | text_not_on_offer(key: Key)  // Probably a typing mistake, which would drop that text.
+
+pub spec fn offer_of(component: Component) -> Offer? {
+  parse_offer(component.license) catch _ { return none }
+}
+
+// Whether this credit has all of its component's copyright lines, the best acceptable choice of its
+// licenses and no forbidden one, and points to the words of each license's text.
+pub spec fn Credit.is_right(self, inventory: Inventory, policy: Policy, texts: [Text]) -> Bool {
+  inventory.components.get(@name) is some(component)
+    and @copyrights == component.copyrights
+    and (every terms in @terms { not policy.forbidden.has(terms.key) })
+    and offer_of(component) is some(offer)
+    and (any chosen: Set<Key> {
+      policy.is_best(chosen, offer) and @terms.map(terms => terms.key) == chosen.keys()
+    })
+    and every terms in @terms {
+      terms.text_at < texts.size
+        and text_of(inventory, component, terms.key) is some(text)
+        and same_words(texts[terms.text_at], text)
+    }
+}
+
+// Whether a component is listed with an acceptable choice, and no text is missing or misplaced.
+pub spec fn is_in_order(inventory: Inventory, policy: Policy, name: Line) -> Bool {
+  inventory.components.get(name) is some(component)
+    and offer_of(component) is some(offer)
+    and (any keys: Set<Key> { policy.accepts(keys, offer) })
+    and (every key, _ in component.texts { mentions(offer, key) })
+    and every key, _ in policy.ranks {
+      if mentions(offer, key) { text_of(inventory, component, key) is not none }
+    }
+}
+
+// Credits a component, and adds the texts that it needs to `wordings`.
+pub fn of(inventory: Inventory, policy: Policy, name: Line, edit wordings: Wordings) -> Credit
+    fails Problem {
+  claim if succeeds {
+    result.name == name and result.is_right(inventory, policy, wordings.texts)
+  }
+
+  claim if is_in_order(inventory, policy, name) { succeeds }
+  claim (old wordings.texts).is_prefix_of(wordings.texts)
+
+  component = inventory.components.get(name) else fail Problem.not_in_inventory
+  offer = parse_offer(component.license) catch e {
+    if component.license.is_blank() { fail Problem.no_license }
+    fail Problem.unreadable_license(component.license, "{e.message} at character {e.offset + 1}")
+  }
+
+  names = offer.names()
+  chosen = policy.choose(offer) else fail refusal(component.license, names, policy)
+  for key, _ in component.texts {
+    if not names.has(key) { fail Problem.text_not_on_offer(key) }
+  }
+
+  var terms = List<Terms>()
+  for at, key in chosen.keys() {
+    invariant (old wordings.texts).is_prefix_of(wordings.texts)
+    invariant terms.map(each => each.key) == chosen.keys()[..at]
+    invariant every each in terms {
+      each.text_at < wordings.texts.size
+        and text_of(inventory, component, each.key) is some(text)
+        and same_words(wordings.texts[each.text_at], text)
+    }
+
+    text = text_of(inventory, component, key) else fail Problem.no_text(names[key])
+    terms.push(Terms { key, name: names[key], text_at: wordings.add(text) })
+  }
+
+  Credit { name, copyrights: component.copyrights, terms }
+}
+
+// A component's own text comes before the standard one, and a blank text counts as none.
+fn text_of(inventory: Inventory, component: Component, key: Key) -> Str? {
+  claim if result is some(text) {
+    if component.texts.has(key) {
+      text == component.texts[key]
+    } else {
+      inventory.texts.get(key) == text
+    }
+  }
+
+  text: Str = if component.texts.has(key) {
+    component.texts[key]
+  } else {
+    try inventory.texts.get(key)
+  }
+
+  if unicode.trim(text).is_empty() { none } else { text }
+}
+
+fn refusal(written: Str, names: Map<Key, Text>, policy: Policy) -> Problem {
+  var forbidden = List<Text>(), unlisted = List<Text>()
+  for key, name in names {
+    if policy.forbidden.has(key) {
+      forbidden.push(name)
+    } else if not policy.ranks.has(key) {
+      unlisted.push(name)
+    }
+  }
+
+  :no_acceptable_choice(written, forbidden, unlisted)
+}

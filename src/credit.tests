@@ -1,0 +1,53 @@
+import ./inventory as inventories
+import ./policy as policies
+
+const house = `{"prefer": ["MIT", "Zlib", "ISC", "Apache-2.0"], "forbid": ["GPL-3.0"]}`
+const standard_texts = `{"MIT": "mit text", "Zlib": "zlib text", "Apache-2.0": "apache text"}`
+
+// Credits the component that has this JSON, and returns each chosen license with its text.
+fn terms_for(component: Str, name: Line = "lib") -> List<(Text, Text)> {
+  inventory = inventories.parse(
+    `{"products": {}, "components": {"lib": ` + component + `}, "texts": ` + standard_texts + "}"
+  )
+  var wordings = Wordings.new()
+  credit = of(inventory, policies.parse(house), name, edit wordings)
+  credit.terms.map(terms => (terms.name, wordings.texts[terms.text_at]))
+}
+
+test "each chosen license comes with its standard text" {
+  expect terms_for(`{"license": "zlib AND (GPL-3.0 OR Apache-2.0 OR MIT)"}`)
+    == [("zlib", "zlib text"), ("MIT", "mit text")]
+}
+
+test "a component's own text replaces the standard one" {
+  expect terms_for(`{"license": "MIT OR Zlib", "texts": {"mit": "own", "Zlib": "unused"}}`)
+    == [("MIT", "own")]
+}
+
+test "a component needs an entry and a readable license" {
+  expect terms_for("\{}", name: "other") fails Problem.not_in_inventory
+  expect terms_for(each("\{}", `{"license": " "}`)) fails Problem.no_license
+  expect terms_for(`{"license": "MIT/Zlib"}`) fails Problem.unreadable_license(
+    "MIT/Zlib",
+    "expected AND or OR at character 4",
+  )
+}
+
+test "a refusal says which licenses stand in the way" {
+  expect terms_for(`{"license": "MIT AND GPL-3.0 OR Odd"}`) fails Problem.no_acceptable_choice(
+    _,
+    ["GPL-3.0"],
+    ["Odd"],
+  )
+}
+
+test "a missing text doesn't change the choice" {
+  expect terms_for(`{"license": "Apache-2.0 OR ISC"}`) fails Problem.no_text("ISC")
+  expect terms_for(`{"license": "MIT", "texts": {"MIT": " \n"}}`) fails Problem.no_text("MIT")
+}
+
+test "a text under a misspelled name isn't dropped in silence" {
+  expect terms_for(`{"license": "MIT", "texts": {"MTI": "own"}}`) fails Problem.text_not_on_offer(
+    "mti"
+  )
+}
