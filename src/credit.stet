@@ -40,11 +40,17 @@ pub spec fn Credit.is_right(self, inventory: Inventory, policy: Policy, texts: [
     }
 }
 
-// Whether a component is listed with an acceptable choice, and no text is missing or misplaced.
-pub spec fn is_in_order(inventory: Inventory, policy: Policy, name: Line) -> Bool {
+pub spec fn has_acceptable_choice(inventory: Inventory, policy: Policy, name: Line) -> Bool {
   inventory.components.get(name) is some(component)
     and offer_of(component) is some(offer)
-    and (any keys: Set<Key> { policy.accepts(keys, offer) })
+    and any keys: Set<Key> { policy.accepts(keys, offer) }
+}
+
+// Whether a component has an acceptable choice, and no text is missing or misplaced.
+pub spec fn is_in_order(inventory: Inventory, policy: Policy, name: Line) -> Bool {
+  has_acceptable_choice(inventory, policy, name)
+    and inventory.components.get(name) is some(component)
+    and offer_of(component) is some(offer)
     and (every key, _ in component.texts { mentions(offer, key) })
     and every key, _ in policy.ranks {
       if mentions(offer, key) { text_of(inventory, component, key) is not none }
@@ -58,6 +64,7 @@ pub fn of(inventory: Inventory, policy: Policy, name: Line, edit wordings: Wordi
     result.name == name and result.is_right(inventory, policy, wordings.texts)
   }
 
+  claim if not has_acceptable_choice(inventory, policy, name) { fails }
   claim if is_in_order(inventory, policy, name) { succeeds }
   claim (old wordings.texts).is_prefix_of(wordings.texts)
 

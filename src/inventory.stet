@@ -101,6 +101,6 @@ pub fn Inventory.shipped(self, product: Product) -> Set<Line> {
   graph.reachable(product.ships, name => @shipped_with(name))
 }
 
-fn Inventory.shipped_with(self, name: Line) -> List<Line> {
+pub fn Inventory.shipped_with(self, name: Line) -> List<Line> {
   if @components.get(name) is some(component) { component.ships } else { [] }
 }

@@ -1,0 +1,95 @@
+// Deciding what goes in a product's notices file, or what blocks it.
+import ./credit { Credit, Problem, has_acceptable_choice, is_in_order }
+import ./inventory { Inventory, Line, Product }
+import ./policy { Policy }
+import ./wordings { Wordings }
+
+pub type Outcome = ready(Notices) | blocked(List<Case>)
+
+pub data Notices { credits: List<Credit>, wordings: Wordings }
+
+// A shipped component that can't be credited. `used_by` has the shipped components that bring it
+// along, and `is_direct` says whether the product itself names it.
+pub data Case { name: Line, problem: Problem, is_direct: Bool, used_by: List<Line> }
+
+pub fn decide(inventory: Inventory, policy: Policy, product: Product) -> Outcome {
+  // Every shipped component is credited exactly once and in full, and nothing else is.
+  claim if result is :ready(notices) {
+    every name in inventory.shipped(product) {
+      notices.credits.count(each => each.name == name) == 1
+    }
+  }
+
+  claim if result is :ready(notices) {
+    every each in notices.credits {
+      inventory.shipped(product).has(each.name)
+        and each.is_right(inventory, policy, notices.wordings.texts)
+    }
+  }
+
+  // A shipped component with no acceptable choice blocks the product, and is reported.
+  claim every name in inventory.shipped(product) {
+    has_acceptable_choice(inventory, policy, name)
+      or (result is :blocked(cases) and any case in cases { case.name == name })
+  }
+
+  // Only a shipped component with a real problem can block a product.
+  claim if result is :blocked(cases) {
+    cases.size > 0 and every case in cases {
+      inventory.shipped(product).has(case.name) and not is_in_order(inventory, policy, case.name)
+    }
+  }
+
+  shipped = inventory.shipped(product)
+  names = shipped.keys().sorted_by(name => (name.lower_ascii(), copy name))
+  prove every name in shipped { names.count_of(name) == 1 }
+  users = users_among(inventory, names)
+  direct = Set.of(product.ships)
+  var credits = List<Credit>(), cases = List<Case>(), wordings = Wordings.new()
+  for at, name in names {
+    invariant every each in credits { shipped.has(each.name) }
+    invariant if cases.is_empty() {
+      every wanted in shipped {
+        credits.count(each => each.name == wanted) == names[..at].count_of(wanted)
+      }
+    }
+
+    invariant every each in credits { each.is_right(inventory, policy, wordings.texts) }
+    invariant every case in cases {
+      shipped.has(case.name) and not is_in_order(inventory, policy, case.name)
+    }
+
+    invariant every i in 0..at {
+      has_acceptable_choice(inventory, policy, names[i])
+        or any case in cases { case.name == names[i] }
+    }
+
+    found = credit.of(inventory, policy, name, edit wordings) catch problem {
+      cases.push(Case {
+        name,
+        problem,
+        is_direct: direct.has(name),
+        used_by: users.get(name) else [],
+      })
+
+      continue
+    }
+
+    credits.push(found)
+  }
+
+  if cases.is_empty() { :ready(Notices { credits, wordings }) } else { :blocked(cases) }
+}
+
+// Returns, for each component, which of these bring it along.
+fn users_among(inventory: Inventory, names: [Line]) -> Map<Line, List<Line>> {
+  var users = Map<Line, List<Line>>()
+  for name in names {
+    for used in inventory.shipped_with(name) {
+      edit known = users.get_or_insert(used, [])
+      if known.last() != name { known.push(name) }
+    }
+  }
+
+  users
+}

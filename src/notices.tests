@@ -1,0 +1,42 @@
+import ./inventory as inventories
+import ./policy as policies
+
+const components = `
+  "ui": {"license": "MIT", "copyrights": ["(c) Ann", "(c) Bo"], "ships": ["Zip"], "builds_with": ["cc"]},
+  "net": {"license": "GPL OR MIT", "ships": ["Zip"], "texts": {"MIT": "Use\nit."}},
+  "Zip": {"license": "MIT", "texts": {"MIT": "Use it well."}},
+  "cc": {"license": "GPL"},
+  "plugin": {"license": "MIT", "ships": ["cc", "ghost", "cc"]}
+  `
+
+fn outcome_for(ships: List<Line>) -> Outcome {
+  inventory = inventories.parse(
+    `{"products": {}, "texts": {"MIT": "Use it."}, "components": {` + components + "}}"
+  )
+  decide(inventory, policies.parse(`{"prefer": ["MIT"], "forbid": ["GPL"]}`), Product { ships })
+}
+
+test "each shipped component is credited once, in order of name, and texts are shared" {
+  :ready(notices) = outcome_for(["ui", "net", "Zip"]) else panic("it was blocked")
+  expect notices.credits.map(each => (each.name, each.terms[0].text_at))
+    == [("net", 0), ("ui", 0), ("Zip", 1)]
+  expect notices.credits[1].copyrights == ["(c) Ann", "(c) Bo"]
+  expect notices.wordings.texts == ["Use\nit.", "Use it well."]
+}
+
+test "a product with nothing borrowed isn't blocked" {
+  expect outcome_for([]) is :ready(notices) and notices.credits.is_empty()
+}
+
+test "every case that blocks a product is reported, with what brings it in" {
+  :blocked(cases) = outcome_for(["ui", "plugin", "cc"]) else panic("it wasn't blocked")
+  expect cases == [
+    Case {
+      name: "cc",
+      problem: :no_acceptable_choice("GPL", ["GPL"], []),
+      is_direct: true,
+      used_by: ["plugin"],
+    },
+    Case { name: "ghost", problem: :not_in_inventory, is_direct: false, used_by: ["plugin"] },
+  ]
+}
