@@ -23,6 +23,12 @@ pub spec fn offer_of(component: Component) -> Offer? {
   parse_offer(component.license) catch _ { return none }
 }
 
+spec fn are_exactly(terms: [Terms], keys: Set<Key>) -> Bool {
+  (every each in terms { keys.has(each.key) }) and every key in keys {
+    any each in terms { each.key == key }
+  }
+}
+
 // Whether this credit has all of its component's copyright lines, the best acceptable choice of its
 // licenses and no forbidden one, and points to the words of each license's text.
 pub spec fn Credit.is_right(self, inventory: Inventory, policy: Policy, texts: [Text]) -> Bool {
@@ -31,7 +37,7 @@ pub spec fn Credit.is_right(self, inventory: Inventory, policy: Policy, texts: [
     and (every terms in @terms { not policy.forbidden.has(terms.key) })
     and offer_of(component) is some(offer)
     and (any chosen: Set<Key> {
-      policy.is_best(chosen, offer) and @terms.map(terms => terms.key) == chosen.keys()
+      policy.is_best(chosen, offer) and are_exactly(@terms, chosen)
     })
     and every terms in @terms {
       terms.text_at < texts.size
@@ -80,10 +86,13 @@ pub fn of(inventory: Inventory, policy: Policy, name: Line, edit wordings: Wordi
     if not names.has(key) { fail Problem.text_not_on_offer(key) }
   }
 
+  as_written = names.keys().filter(key => chosen.has(key))
+  prove every key in chosen { as_written.has(key) }
+  prove every key in as_written { chosen.has(key) }
   var terms = List<Terms>()
-  for at, key in chosen.keys() {
+  for at, key in as_written {
     invariant (old wordings.texts).is_prefix_of(wordings.texts)
-    invariant terms.map(each => each.key) == chosen.keys()[..at]
+    invariant terms.size == at and every i in 0..at { terms[i].key == as_written[i] }
     invariant every each in terms {
       each.text_at < wordings.texts.size
         and text_of(inventory, component, each.key) is some(text)
@@ -94,6 +103,7 @@ pub fn of(inventory: Inventory, policy: Policy, name: Line, edit wordings: Wordi
     terms.push(Terms { key, name: names[key], text_at: wordings.add(text) })
   }
 
+  prove are_exactly(terms, chosen)
   Credit { name, copyrights: component.copyrights, terms }
 }
 

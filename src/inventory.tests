@@ -80,3 +80,13 @@ test "a component that's unclear is refused" {
   )
   expect mistake_in(components: components) == message
 }
+
+test "a damaged inventory is read or refused, without a crash" (position: u16, new_byte: u8?) {
+  var source = copy sample.bytes
+  at = Int(position) % source.size
+  if new_byte is some(byte) { source[at] = byte } else { source.truncate(at) }
+  inventory = parse(source) catch Mistake(_) { return }
+  for _, product in inventory.products {
+    expect inventory.shipped(product).has_all(Set.of(product.ships))
+  }
+}
