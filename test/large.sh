@@ -1,0 +1,35 @@
+#!/bin/sh
+# Runs the built program, $PROGRAM, on an inventory that's far larger than a real one: 50,000
+# components in one cycle, of which every tenth has its own spacing of a 10 KB text.
+set -e
+set -u
+
+awk -v count=50000 'BEGIN {
+  for (i = 0; i < 1000; i++) text = text "condition "
+  printf "{\"texts\": {\"MIT\": \"%s\"}, \"products\": {\"bad\": {\"ships\": [\"c0\", \"tool\"]}", text
+  for (i = 0; i < 3; i++) printf ", \"p%d\": {\"ships\": [\"c%d\"]}", i, i
+  print "}, \"components\": {\"tool\": {\"license\": \"GPL\"}"
+  for (i = 0; i < count; i++) {
+    printf ", \"c%d\": {\"license\": \"GPL OR MIT\", \"copyrights\": [\"(c) %d\"],", i, i
+    if (i % 10 == 0) {
+      at = 10 * (i / 10 % 1000)
+      spacing = substr("\\n\\n\\n\\n\\n", 1, 2 + 2 * int(i / 10000))
+      printf "\"texts\": {\"MIT\": \"%s%s%s\"},", substr(text, 1, at), spacing, substr(text, at + 1)
+    }
+    printf "\"ships\": [\"c%d\", \"c0\"], \"builds_with\": [\"tool\"]}\n", (i + 1) % count
+  }
+  print "}}"
+}' > inventory.json
+echo '{"prefer": ["MIT"], "forbid": ["GPL"]}' > policy.json
+
+code=0
+"$PROGRAM" inventory.json --policy policy.json --out out > summary || code=$?
+test "$code" = 1
+test ! -e out/NOTICES-bad.txt
+grep -qx 'bad is blocked by 1 component' out/UNRESOLVED.txt
+
+for file in out/NOTICES-p0.txt out/NOTICES-p1.txt out/NOTICES-p2.txt; do
+  test "$(grep -c '^c[0-9]*$' "$file")" = 50000
+  test "$(grep '^  (c) ' "$file" | sort -u | wc -l)" -eq 50000
+  test "$(grep -c '^Text ' "$file")" = 1
+done
