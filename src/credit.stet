@@ -109,12 +109,9 @@ pub fn of(inventory: Inventory, policy: Policy, name: Line, edit wordings: Wordi
 
 // A component's own text comes before the standard one, and a blank text counts as none.
 fn text_of(inventory: Inventory, component: Component, key: Key) -> Str? {
-  claim if result is some(text) {
-    if component.texts.has(key) {
-      text == component.texts[key]
-    } else {
-      inventory.texts.get(key) == text
-    }
+  claim match component.texts.get(key) else inventory.texts.get(key) {
+    some(given) if not unicode.trim(given).is_empty() => result == given
+    else => result is none
   }
 
   text: Str = if component.texts.has(key) {

@@ -31,6 +31,12 @@ fn Policy.new(prefer: [License], forbid: [License]) -> Policy {
     every rank, license in prefer { result.ranks.get(license.key) == rank }
   }
 
+  claim if succeeds {
+    every key, _ in result.ranks {
+      any license in prefer { license.key == key }
+    }
+  }
+
   forbidden = Set.of(forbid.map(license => license.key))
   var ranks = Map<Key, Int>()
   for rank, license in prefer {
