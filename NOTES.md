@@ -20,3 +20,24 @@
 5. A product that ships a component with no acceptable choice gets no file, and doesn't keep one from
    an earlier run. The case is on the list of unresolved cases.
 6. Two license texts are printed as one only when they differ in nothing but spacing.
+
+## Other rules
+- License names and operators ignore case. Component names are matched exactly.
+- `A WITH B` is one license, and so is `A+`. The policy has to list each by itself, and what it says of
+  `A` doesn't apply to them.
+- A license expression with about 1,000 levels of parentheses, or more, counts as unreadable.
+- Spacing means spaces, tabs, line breaks and form feeds. A no-break space is part of a word.
+- Merged texts are printed as the first credit that uses them has them, even under different license
+  names. A blank text counts as missing.
+- Credits are sorted by name, ignoring ASCII case. Copyright lines and licenses keep their order.
+- A component may have no copyright lines, and links may form cycles.
+- A component that doesn't ship may have any license or none, and `builds_with` may name anything.
+- A component's first problem is the only one that's reported for it.
+- The whole run is refused for an unknown or repeated field or name, a name or copyright line that's
+  blank or isn't one line, or a license that the policy prefers twice or both prefers and forbids.
+- It's also refused if a product's name has a slash or a backslash, if two differ only in case, or if
+  the output would overwrite an input.
+- Other files in the output folder are left alone, including that of a product which has left the
+  inventory.
+- Each file is replaced whole. `UNRESOLVED.txt` is removed first and saved last, so a folder without
+  it holds an unfinished run. Runs that share a folder take turns.
