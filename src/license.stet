@@ -53,13 +53,7 @@ fn Offer.add_names(self, edit names: Map<Key, Text>) {
 
   match self {
     :single(license) => names[license.key] = license.name
-    :all_of(parts) | :one_of(parts) => for at, part in parts {
-      invariant every key: Key {
-        names.has(key) == ((old names).has(key) or any i in 0..at { mentions(parts[i], key) })
-      }
-
-      part.add_names(edit names)
-    }
+    :all_of(parts) | :one_of(parts) => for part in parts { part.add_names(edit names) }
   }
 }
 
