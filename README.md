@@ -59,10 +59,12 @@ These are proved of the credits that are worked out for a product:
   exactly once, with all its copyright lines.
 - No chosen license is forbidden. The chosen ones satisfy the component's offer, are all in `prefer`,
   and no acceptable choice is better.
-- A shipped component with no acceptable choice blocks the product, and is among its cases. Only a
-  shipped component with a problem can block it.
+- A shipped component with no acceptable choice blocks the product, and is among its cases.
+- A product isn't blocked if each component that it ships has an acceptable choice, a text for every
+  acceptable license that it offers, and none for a license that it doesn't offer. That only the
+  chosen licenses need texts is tested.
 - Each chosen license points to a text that has the same words, in the same order, as the one that
-  was given. No two of a product's texts differ only in spacing.
+  was given. No two of a product's texts differ only in spaces, tabs and line breaks.
 
 The rest is only tested: reading the JSON and the license expressions, laying the credits and cases
 out as text, saving and removing files, and the exit codes. The tests compare whole files with a slow

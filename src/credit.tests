@@ -51,3 +51,7 @@ test "a text under a misspelled name isn't dropped in silence" {
     "mti"
   )
 }
+
+test "a license that isn't chosen needs no text" {
+  expect terms_for(`{"license": "ISC OR MIT"}`) == [("MIT", "mit text")]
+}
