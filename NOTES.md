@@ -30,6 +30,7 @@
 - Merged texts are printed as the first credit that uses them has them, even under different license
   names. A blank text counts as missing.
 - Credits are sorted by name, ignoring ASCII case. Copyright lines and licenses keep their order.
+- A license that an expression names twice is listed once, in its first place and its last spelling.
 - A component may have no copyright lines, and links may form cycles.
 - A component that doesn't ship may have any license or none, and `builds_with` may name anything.
 - A component's first problem is the only one that's reported for it.

@@ -29,11 +29,20 @@ spec fn are_exactly(terms: [Terms], keys: Set<Key>) -> Bool {
   }
 }
 
+// Whether each license is printed under its own name, in some case, and none is listed twice. So
+// what holds of the keys also holds of the names that a reader sees.
+spec fn are_named_once(terms: [Terms]) -> Bool {
+  (every each in terms { each.key == each.name.lower_ascii() }) and every i in 0..terms.size {
+    every j in 0..i { terms[i].key != terms[j].key }
+  }
+}
+
 // Whether this credit has all of its component's copyright lines, the best acceptable choice of its
 // licenses and no forbidden one, and points to the words of each license's text.
 pub spec fn Credit.is_right(self, inventory: Inventory, policy: Policy, texts: [Text]) -> Bool {
   inventory.components.get(@name) is some(component)
     and @copyrights == component.copyrights
+    and are_named_once(@terms)
     and (every terms in @terms { not policy.forbidden.has(terms.key) })
     and offer_of(component) is some(offer)
     and (any chosen: Set<Key> {
@@ -89,10 +98,15 @@ pub fn of(inventory: Inventory, policy: Policy, name: Line, edit wordings: Wordi
   as_written = names.keys().filter(key => chosen.has(key))
   prove every key in chosen { as_written.has(key) }
   prove every key in as_written { chosen.has(key) }
+  prove every i in 0..as_written.size {
+    every j in 0..i { as_written[i] != as_written[j] }
+  }
+
   var terms = List<Terms>()
   for at, key in as_written {
     invariant (old wordings.texts).is_prefix_of(wordings.texts)
     invariant terms.size == at and every i in 0..at { terms[i].key == as_written[i] }
+    invariant every each in terms { each.key == each.name.lower_ascii() }
     invariant every each in terms {
       each.text_at < wordings.texts.size
         and text_of(inventory, component, each.key) is some(text)
@@ -104,6 +118,7 @@ pub fn of(inventory: Inventory, policy: Policy, name: Line, edit wordings: Wordi
   }
 
   prove are_exactly(terms, chosen)
+  prove are_named_once(terms)
   Credit { name, copyrights: component.copyrights, terms }
 }
 

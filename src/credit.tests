@@ -19,6 +19,11 @@ test "each chosen license comes with its standard text" {
     == [("zlib", "zlib text"), ("MIT", "mit text")]
 }
 
+test "a license that's written twice is listed once, in its first place and its last spelling" {
+  expect terms_for(`{"license": "MIT AND Zlib AND (mit OR ISC)"}`)
+    == [("mit", "mit text"), ("Zlib", "zlib text")]
+}
+
 test "a component's own text replaces the standard one" {
   expect terms_for(`{"license": "MIT OR Zlib", "texts": {"mit": "own", "Zlib": "unused"}}`)
     == [("MIT", "own")]

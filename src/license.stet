@@ -3,6 +3,7 @@ import scan
 
 // `name` is for people. Licenses are compared by `key`, since their names ignore case.
 pub type License { pub readonly name: Text, pub readonly key: Key }
+  claim @key == @name.lower_ascii()
 
 pub type Key = Text
 
@@ -40,6 +41,7 @@ pub spec fn mentions(offer: Offer, key: Key) -> Bool {
 // Returns the name of each license on offer, by its key, in the order that they're written.
 pub fn Offer.names(self) -> Map<Key, Text> {
   claim every key: Key { result.has(key) == mentions(self, key) }
+  claim every key, name in result { key == name.lower_ascii() }
 
   var names = Map<Key, Text>()
   @add_names(edit names)
@@ -47,6 +49,8 @@ pub fn Offer.names(self) -> Map<Key, Text> {
 }
 
 fn Offer.add_names(self, edit names: Map<Key, Text>) {
+  proved require every key, name in names { key == name.lower_ascii() }
+  claim every key, name in names { key == name.lower_ascii() }
   claim every key: Key {
     names.has(key) == ((old names).has(key) or mentions(self, key))
   }

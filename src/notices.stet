@@ -27,6 +27,15 @@ pub fn decide(inventory: Inventory, policy: Policy, product: Product) -> Outcome
     }
   }
 
+  // No credit names a forbidden license, in any case.
+  claim if result is :ready(notices) {
+    every each in notices.credits {
+      every terms in each.terms {
+        every key in policy.forbidden { terms.name.lower_ascii() != key }
+      }
+    }
+  }
+
   // A shipped component with no acceptable choice blocks the product, and is reported.
   claim every name in inventory.shipped(product) {
     has_acceptable_choice(inventory, policy, name)
