@@ -2,7 +2,7 @@
 import unicode
 import ./inventory { Component, Inventory, Line }
 import ./license { Key, Offer, mentions, parse_offer }
-import ./policy { Policy }
+import ./policy { Policy, one_choice_is_best }
 import ./wordings { Wordings, same_words }
 
 pub data Credit { name: Line, copyrights: List<Line>, terms: List<Terms> }
@@ -61,14 +61,15 @@ pub spec fn has_acceptable_choice(inventory: Inventory, policy: Policy, name: Li
     and any keys: Set<Key> { policy.accepts(keys, offer) }
 }
 
-// Whether a component has an acceptable choice, and no text is missing or misplaced.
+// Whether a component has an acceptable choice, a text for each license of the best one, and no
+// text for a license that it doesn't offer. Its other licenses need none.
 pub spec fn is_in_order(inventory: Inventory, policy: Policy, name: Line) -> Bool {
-  has_acceptable_choice(inventory, policy, name)
-    and inventory.components.get(name) is some(component)
+  inventory.components.get(name) is some(component)
     and offer_of(component) is some(offer)
     and (every key, _ in component.texts { mentions(offer, key) })
-    and every key, _ in policy.ranks {
-      if mentions(offer, key) { text_of(inventory, component, key) is not none }
+    and any best: Set<Key> {
+      policy.is_best(best, offer)
+        and every key in best { text_of(inventory, component, key) is not none }
     }
 }
 
@@ -80,7 +81,7 @@ pub fn of(inventory: Inventory, policy: Policy, name: Line, edit wordings: Wordi
   }
 
   claim if not has_acceptable_choice(inventory, policy, name) { fails }
-  claim if is_in_order(inventory, policy, name) { succeeds }
+  claim succeeds == is_in_order(inventory, policy, name)
   claim (old wordings.texts).is_prefix_of(wordings.texts)
 
   component = inventory.components.get(name) else fail Problem.not_in_inventory
@@ -93,6 +94,14 @@ pub fn of(inventory: Inventory, policy: Policy, name: Line, edit wordings: Wordi
   chosen = policy.choose(offer) else fail refusal(component.license, names, policy)
   for key, _ in component.texts {
     if not names.has(key) { fail Problem.text_not_on_offer(key) }
+  }
+
+  prove every best: Set<Key> {
+    if policy.is_best(best, offer) {
+      every key in chosen { best.has(key) }
+    }
+  } by {
+    one_choice_is_best(policy, offer, chosen, best)
   }
 
   as_written = names.keys().filter(key => chosen.has(key))

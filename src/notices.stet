@@ -42,6 +42,12 @@ pub fn decide(inventory: Inventory, policy: Policy, product: Product) -> Outcome
       or (result is :blocked(cases) and any case in cases { case.name == name })
   }
 
+  // So does one with any other problem, such as no text for a chosen license.
+  claim every name in inventory.shipped(product) {
+    is_in_order(inventory, policy, name)
+      or (result is :blocked(cases) and any case in cases { case.name == name })
+  }
+
   // Only a shipped component with a real problem can block a product.
   claim if result is :blocked(cases) {
     cases.size > 0 and every case in cases {
@@ -69,8 +75,7 @@ pub fn decide(inventory: Inventory, policy: Policy, product: Product) -> Outcome
     }
 
     invariant every i in 0..at {
-      has_acceptable_choice(inventory, policy, names[i])
-        or any case in cases { case.name == names[i] }
+      is_in_order(inventory, policy, names[i]) or any case in cases { case.name == names[i] }
     }
 
     found = credit.of(inventory, policy, name, edit wordings) catch problem {

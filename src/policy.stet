@@ -9,6 +9,11 @@ pub type Policy {
 }
   claim every key, _ in @ranks { not @forbidden.has(key) }
 
+  // There are no ties.
+  claim every key, rank in @ranks {
+    every other, other_rank in @ranks { key == other or rank != other_rank }
+  }
+
 data PolicyFile is Json { prefer: List<Text>, forbid: List<Text> = [] }
 
 pub fn parse(source: [u8]) -> Policy {
@@ -40,6 +45,8 @@ fn Policy.new(prefer: [License], forbid: [License]) -> Policy {
   forbidden = Set.of(forbid.map(license => license.key))
   var ranks = Map<Key, Int>()
   for rank, license in prefer {
+    invariant every key, at in ranks { 0 <= at < rank and prefer[at].key == key }
+
     if forbidden.has(license.key) {
       fail Mistake { message: "{license.name} is both preferred and forbidden" }
     }
@@ -72,6 +79,27 @@ spec fn Policy.needs(self, offer: Offer, key: Key, chosen: Set<Key>) -> Bool {
 // Whether these licenses are an acceptable choice, and no other is better.
 pub spec fn Policy.is_best(self, chosen: Set<Key>, offer: Offer) -> Bool {
   @accepts(chosen, offer) and every key in chosen { @needs(offer, key, chosen) }
+}
+
+// Only one choice is the best, so `is_best` leaves nothing to the code that chooses.
+pub proof fn one_choice_is_best(policy: Policy, offer: Offer, first: Set<Key>, second: Set<Key>) {
+  require policy.is_best(first, offer) and policy.is_best(second, offer)
+  claim every key in first { second.has(key) } by { in_both(policy, offer, first, second, key) }
+}
+
+// If only one had this license, only the other would have a worse one, and so on without end.
+proof fn in_both(policy: Policy, offer: Offer, first: Set<Key>, second: Set<Key>, key: Key) {
+  require policy.is_best(first, offer) and policy.is_best(second, offer) and first.has(key)
+  decreases Int.max_value() - policy.rank(key)
+  claim second.has(key)
+
+  prove every worse in second {
+    if policy.rank(worse) > policy.rank(key) { first.has(worse) }
+  } by {
+    in_both(policy, offer, second, first, worse)
+  }
+
+  prove policy.needs(offer, key, first)
 }
 
 // A license that isn't acceptable comes after all that are.
