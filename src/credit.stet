@@ -55,6 +55,10 @@ pub spec fn Credit.is_right(self, inventory: Inventory, policy: Policy, texts: [
     }
 }
 
+pub spec fn Credit.uses_text(self, at: Int) -> Bool {
+  any terms in @terms { terms.text_at == at }
+}
+
 pub spec fn has_acceptable_choice(inventory: Inventory, policy: Policy, name: Line) -> Bool {
   inventory.components.get(name) is some(component)
     and offer_of(component) is some(offer)
@@ -83,6 +87,9 @@ pub fn of(inventory: Inventory, policy: Policy, name: Line, edit wordings: Wordi
   claim if not has_acceptable_choice(inventory, policy, name) { fails }
   claim succeeds == is_in_order(inventory, policy, name)
   claim (old wordings.texts).is_prefix_of(wordings.texts)
+  claim if succeeds {
+    every added in (old wordings.texts).size..wordings.texts.size { result.uses_text(added) }
+  }
 
   component = inventory.components.get(name) else fail Problem.not_in_inventory
   offer = parse_offer(component.license) catch e {
@@ -120,6 +127,10 @@ pub fn of(inventory: Inventory, policy: Policy, name: Line, edit wordings: Wordi
       each.text_at < wordings.texts.size
         and text_of(inventory, component, each.key) is some(text)
         and same_words(wordings.texts[each.text_at], text)
+    }
+
+    invariant every added in (old wordings.texts).size..wordings.texts.size {
+      any each in terms { each.text_at == added }
     }
 
     text = text_of(inventory, component, key) else fail Problem.no_text(names[key])

@@ -36,6 +36,13 @@ pub fn decide(inventory: Inventory, policy: Policy, product: Product) -> Outcome
     }
   }
 
+  // There's no text but those of the chosen licenses.
+  claim if result is :ready(notices) {
+    every at in 0..notices.wordings.texts.size {
+      any each in notices.credits { each.uses_text(at) }
+    }
+  }
+
   // A shipped component with no acceptable choice blocks the product, and is reported.
   claim every name in inventory.shipped(product) {
     has_acceptable_choice(inventory, policy, name)
@@ -66,6 +73,12 @@ pub fn decide(inventory: Inventory, policy: Policy, product: Product) -> Outcome
     invariant if cases.is_empty() {
       every wanted in shipped {
         credits.count(each => each.name == wanted) == names[..at].count_of(wanted)
+      }
+    }
+
+    invariant if cases.is_empty() {
+      every text_at in 0..wordings.texts.size {
+        any each in credits { each.uses_text(text_at) }
       }
     }
 
