@@ -1,33 +1,114 @@
 // The wording of the notices files, and of the list of unresolved cases.
 import json
-import ./credit { Problem }
+import ./credit { Credit, Problem }
 import ./license { Key }
 import ./notices { Case, Notices }
 
 const rule = "=".repeat(78)
 
+// A component's entry has its name, each copyright line and each license, on lines of their own.
+spec fn entry(credit: Credit) -> [u8] {
+  "\n{credit.name}\n".bytes
+    + credit.copyrights.flat_map(line => "  {line}\n".bytes)
+    + credit.terms.flat_map(terms => "  License: {terms.name} (text {terms.text_at + 1})\n".bytes)
+}
+
+// A text's section has the number that entries cite it by, its licenses' names, and all of the
+// text.
+spec fn text_section(at: Int, names: [Text], text: Str) -> [u8] {
+  "\n{rule}\nText {at + 1}: ".bytes
+    + names.join(", ")
+    + "\n{rule}\n\n{text}".bytes
+    + if text.ends_with("\n") { "" } else { "\n" }
+}
+
+spec fn text_sections(texts: [Text], names: [List<Text>]) -> [u8] {
+  range_list(0, texts.size)
+    .flat_map(at => text_section(at, names.get(at) else [], texts.get(at) else ""))
+}
+
+const introduction =
+  "It includes the components below. The texts of their licenses follow the list.\n"
+
 pub fn notices_text(product: Str, notices: Notices) -> Text {
+  // The page has one entry for each credit, then one section for each text, and nothing else.
+  spec title = "Third-party notices for {product}\n\n".bytes
+  claim if notices.credits.is_empty() {
+    result == title + "It includes no third-party components.\n"
+  } else {
+    result
+      == title
+        + introduction
+        + notices.credits.flat_map(credit => entry(credit))
+        + text_sections(notices.wordings.texts, names_by_text(notices))
+  }
+
   var page = "Third-party notices for {product}\n\n"
   if notices.credits.is_empty() { return page + "It includes no third-party components.\n" }
 
-  page += "It includes the components below. The texts of their licenses follow the list.\n"
-  var names_by_text = List.filled(notices.wordings.texts.size, Map<Key, Text>())
+  page += introduction
+  for credit in notices.credits { add_entry(edit page, credit) }
+  add_sections(edit page, notices.wordings.texts, names_by_text(notices))
+  page
+}
+
+fn add_entry(edit page: Text, credit: Credit) {
+  claim page == old page + entry(credit)
+
+  page += "\n{credit.name}\n"
+  for line in credit.copyrights { page += "  {line}\n" }
+  for terms in credit.terms {
+    page += "  License: {terms.name} (text {terms.text_at + 1})\n"
+  }
+}
+
+fn add_sections(edit page: Text, texts: [Text], names: [List<Text>]) {
+  claim page == old page + text_sections(texts, names)
+
+  for at, text in texts { add_section(edit page, at, names[at], text) }
+}
+
+fn add_section(edit page: Text, at: Size, names: [Text], text: Str) {
+  claim page == old page + text_section(at, names, text)
+
+  page += "\n{rule}\nText {at + 1}: {names.join(", ")}\n{rule}\n\n{text}"
+  if not text.ends_with("\n") { page += "\n" }
+}
+
+// Returns the names of the licenses that use each text, as the first credit to use each spells it.
+fn names_by_text(notices: Notices) -> List<List<Text>> {
+  claim result.size == notices.wordings.texts.size
+
+  // A heading only names a license that was chosen, and that has this text.
+  claim every at, names in result {
+    every name in names { is_cited(notices.credits, name, at) }
+  }
+
+  var by_key = List.filled(notices.wordings.texts.size, Map<Key, Text>())
   for credit in notices.credits {
-    page += "\n{credit.name}\n"
-    for line in credit.copyrights { page += "  {line}\n" }
+    invariant by_key.size == notices.wordings.texts.size
+    invariant every at, names in by_key {
+      every _, name in names { is_cited(notices.credits, name, at) }
+    }
+
     for terms in credit.terms {
-      page += "  License: {terms.name} (text {terms.text_at + 1})\n"
-      _ = names_by_text[terms.text_at].get_or_insert(terms.key, terms.name)
+      invariant by_key.size == notices.wordings.texts.size
+      invariant every at, names in by_key {
+        every _, name in names { is_cited(notices.credits, name, at) }
+      }
+
+      prove is_cited(notices.credits, terms.name, terms.text_at)
+      _ = by_key[terms.text_at].get_or_insert(terms.key, terms.name)
     }
   }
 
-  for at, text in notices.wordings.texts {
-    names = names_by_text[at].values().join(", ")
-    page += "\n{rule}\nText {at + 1}: {names}\n{rule}\n\n{text}"
-    if not text.ends_with("\n") { page += "\n" }
-  }
+  by_key.map(names => names.values())
+}
 
-  page
+spec fn is_cited(credits: [Credit], name: Str, at: Int) -> Bool {
+  any credit in credits {
+    any terms in credit.terms { terms.name == name and terms.text_at == at }
+  }
 }
 
 // `blocked` has the cases of each product that has any. The list is empty if there are none.
