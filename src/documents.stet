@@ -1,4 +1,6 @@
 // The wording of the notices files, and of the list of unresolved cases.
+part proofs/documents
+
 import json
 import ./credit { Credit, Problem }
 import ./license { Key }
@@ -50,6 +52,31 @@ pub fn notices_text(product: Str, notices: Notices) -> Text {
   for credit in notices.credits { add_entry(edit page, credit) }
   add_sections(edit page, notices.wordings.texts, names_by_text(notices))
   page
+}
+
+// However the page is laid out, no component's name and no copyright line is missing from it.
+pub proof fn nobody_is_left_out(product: Str, notices: Notices, credit: Credit) {
+  require notices.credits.has(credit)
+  claim if notices_text(product, notices) returns page {
+    page.contains(credit.name) and every line in credit.copyrights { page.contains(line) }
+  }
+
+  if notices_text(product, notices) returns page {
+    entries = notices.credits.flat_map(each => entry(each))
+    piece_appears(notices.credits, credit, each => entry(each))
+    still_appears(
+      "Third-party notices for {product}\n\n".bytes + introduction,
+      entries,
+      text_sections(notices.wordings.texts, names_by_text(notices)),
+      entry(credit),
+    )
+
+    entry_has_all(credit)
+    appears_within(page, entry(credit), credit.name)
+    prove every line in credit.copyrights { page.contains(line) } by {
+      appears_within(page, entry(credit), line)
+    }
+  }
 }
 
 fn add_entry(edit page: Text, credit: Credit) {
