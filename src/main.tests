@@ -1,16 +1,19 @@
 // These tests run the real main on a simulated machine.
 import server/scenarios { CommandResult, check_concurrent, read_file, run_command, write_file }
 
-const inventory_json = `
-  {
-    "products": {"app": {"ships": ["zip"], "builds_with": ["cc"]}, "sdk": {"ships": ["zip", "cc"]}},
-    "components": {
-      "zip": {"license": "GPL OR MIT", "copyrights": ["(c) Ann"]},
-      "cc": {"license": "GPL", "copyrights": ["(c) Bo"]}
-    },
-    "texts": {"MIT": "Use it.", "GPL": "Share it."}
-  }
+const products_json = `
+  "products": {"app": {"ships": ["zip"], "builds_with": ["cc"]}, "sdk": {"ships": ["zip", "cc"]}}
   `
+
+const components_json = `
+  "components": {
+    "zip": {"license": "GPL OR MIT", "copyrights": ["(c) Ann"]},
+    "cc": {"license": "GPL", "copyrights": ["(c) Bo"]}
+  },
+  "texts": {"MIT": "Use it.", "GPL": "Share it."}
+  `
+
+const inventory_json = "\{{products_json}, {components_json}}"
 
 const lenient = "in.json --policy lenient.json --out out"
 const strict = "in.json --policy strict.json --out out"
@@ -56,6 +59,49 @@ test "a blocked product loses its old file, and the others still get theirs" wit
       and app.contains("License: MIT")
       and list.starts_with("sdk is blocked by 1 component\n  cc\n")
     expect read_file("out/other.txt") == "mine"
+  })
+}
+
+test "every blocked product loses its old file, whichever they are" with scenarios {
+  products: List<(Text, Bool)> = [
+    ("app", each(false, true)),
+    ("cli", each(false, true)),
+    ("sdk", each(false, true)),
+  ]
+  entries = products.map(((name, is_blocked)) => {
+    component = if is_blocked { "cc" } else { "zip" }
+    "\"{name}\": \{\"ships\": [\"{component}\"]}"
+  })
+
+  blocked = products.filter(product => product.1).map(product => product.0)
+
+  with_tool(() => {
+    write_file("in.json", `{"products": {` + entries.join(", ") + "}, " + components_json + "}")
+    expect run_command(lenient).exit_code == 0
+    for (name, _) in products { expect read_file("out/NOTICES-{name}.txt") is not none }
+
+    expect run_command(strict).exit_code == if blocked.is_empty() { 0 } else { 1 }
+    for (name, is_blocked) in products {
+      file = read_file("out/NOTICES-{name}.txt")
+      if is_blocked {
+        expect file is none
+      } else {
+        expect file is some(page)
+          and page.contains("for {name}\n")
+          and page.contains("License: MIT")
+      }
+    }
+
+    expect read_file("out/UNRESOLVED.txt")
+      == blocked
+        .map(name => """
+          {name} is blocked by 1 component
+            cc
+              No acceptable choice in "GPL". Forbidden: GPL.
+              Shipped by: the product itself
+
+          """)
+        .join("\n")
   })
 }
 

@@ -9,8 +9,54 @@ pub const list_name = "UNRESOLVED.txt"
 
 pub fn notices_name(product: ProductName) -> Text { "NOTICES-{product}.txt" }
 
+spec fn was_saved(name: Str) -> Bool {
+  any io.Folder.save(_, saved, _, _, _) returned _ { saved == name }
+}
+
+spec fn was_removed(name: Str) -> Bool {
+  any io.Folder.remove(_, removed, _) returned _ { removed == name }
+}
+
 // The list is removed first and saved last, so a folder that has one holds a finished run.
 pub fn write(path: Path, outcomes: Map<ProductName, Outcome>) {
+  // A notices file is only saved for a product that's ready, and holds that product's page.
+  claim before io.Folder.save(_, name, contents, _, _) {
+    name == list_name or any product, outcome in outcomes {
+      outcome is :ready(notices)
+        and name == notices_name(product)
+        and contents == documents.notices_text(product, notices)
+    }
+  }
+
+  // Every product that's ready gets its file.
+  claim if succeeds {
+    every product, outcome in outcomes {
+      outcome is :blocked(_) or was_saved(notices_name(product))
+    }
+  }
+
+  // Every blocked product loses its earlier file, before anything is saved.
+  claim if succeeds { was_saved(list_name) }
+  claim before io.Folder.save(_, name, _, _, _) {
+    every product, outcome in outcomes {
+      outcome is :ready(_) or (was_removed(notices_name(product)) and name != notices_name(product))
+    }
+  }
+
+  // No other file is removed, apart from the list.
+  claim before io.Folder.remove(_, name, _) {
+    name == list_name or any product, outcome in outcomes {
+      outcome is :blocked(_) and name == notices_name(product)
+    }
+  }
+
+  claim never uses files except [
+    io.Folder.open_or_create,
+    io.Folder.lock,
+    io.Folder.remove,
+    io.Folder.save,
+  ]
+
   folder = io.Folder.open_or_create(path)
   _lock = folder.lock()
   folder.remove(list_name)
@@ -19,6 +65,10 @@ pub fn write(path: Path, outcomes: Map<ProductName, Outcome>) {
   // before anything is saved, since saving is likelier to fail.
   var blocked = Map<Text, List<Case>>()
   for product, outcome in outcomes {
+    invariant every done, its_outcome in outcomes {
+      _rest.has(done) or its_outcome is :ready(_) or was_removed(notices_name(done))
+    }
+
     :blocked(cases) = outcome else continue
     folder.remove(notices_name(product))
     blocked[product] = cases
