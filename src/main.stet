@@ -6,7 +6,7 @@ import io
 import system
 import ./inventory as inventories { ProductName }
 import ./mistake { Mistake }
-import ./notices { Outcome }
+import ./notices { Outcome, are_decided }
 import ./output
 import ./policy as policies
 
@@ -24,19 +24,31 @@ Options is cli.Cli {
 // The ways that a run can fail. Each one holds the message for the user.
 type Failure = bad_input(Text) | write_failed(Text)
 
+// Files only change by `output.write`, and only `run` calls that, so their claims cover every
+// change.
+claim never uses files except [files.read, output.write]
+claim never uses output.write except [run]
+
 fn load<T: Owned>(file: cli.File, parse: fn([u8]) -> T fails Mistake) -> T {
   source = io.read(file.path()) catch e { fail Failure.bad_input(e.unquoted()) }
   parse(source) catch e { fail Failure.bad_input("{file.path()}: {e.message}") }
 }
 
 fn run(options: Options) -> Map<ProductName, Outcome> {
-  inventory = load(options.inventory, source => inventories.parse(source))
-  policy = load(options.policy, source => policies.parse(source))
-  var outcomes = Map<ProductName, Outcome>()
-  for name, product in inventory.products {
-    outcomes[name] = notices.decide(inventory, policy, product)
+  // What's written is each product's own outcome, by the inventory and the policy that were read.
+  claim before output.write(_, written) {
+    any inventories.parse returned parsed {
+      any policies.parse returned house { are_decided(written, parsed, house) }
+    }
   }
 
+  claim if succeeds {
+    last output.write(_, written) returned _ and identical(written, result)
+  }
+
+  inventory = load(options.inventory, source => inventories.parse(source))
+  policy = load(options.policy, source => policies.parse(source))
+  outcomes = notices.decide_all(inventory, policy)
   save(options, outcomes) catch io.Error(e) {
     fail Failure.write_failed("the output is incomplete: {e.unquoted()}")
   }
@@ -67,6 +79,13 @@ fn report_error(exit_code: u8, message: Str) -> u8 {
 }
 
 fn main() -> u8 {
+  // A run exits with 0 just when all the output was written and no product is blocked.
+  claim if run called {
+    (result == 0) == any run returned written {
+      every _, outcome in written { outcome is :ready(_) }
+    }
+  }
+
   options = cli.read<Options>("notices") catch e { return cli.report(e) }
   outcomes = run(options) catch failure {
     return match failure {

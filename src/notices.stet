@@ -1,6 +1,6 @@
 // Deciding what goes in a product's notices file, or what blocks it.
 import ./credit { Credit, Problem, has_acceptable_choice, is_in_order }
-import ./inventory { Inventory, Line, Product }
+import ./inventory { Inventory, Line, Product, ProductName }
 import ./policy { Policy }
 import ./wordings { Wordings }
 
@@ -11,6 +11,26 @@ pub data Notices { credits: List<Credit>, wordings: Wordings }
 // A shipped component that can't be credited. `used_by` has the shipped components that bring it
 // along, and `is_direct` says whether the product itself names it.
 pub data Case { name: Line, problem: Problem, is_direct: Bool, used_by: List<Line> }
+
+// Whether these are the outcomes of all the inventory's products, each under its own name.
+pub spec fn are_decided(
+  outcomes: Map<ProductName, Outcome>,
+  inventory: Inventory,
+  policy: Policy,
+) -> Bool {
+  (every name, _ in outcomes { inventory.products.has(name) })
+    and every name, product in inventory.products {
+      outcomes.get(name) is some(outcome) and identical(outcome, decide(inventory, policy, product))
+    }
+}
+
+pub fn decide_all(inventory: Inventory, policy: Policy) -> Map<ProductName, Outcome> {
+  claim are_decided(result, inventory, policy)
+
+  var outcomes = Map<ProductName, Outcome>()
+  for name, product in inventory.products { outcomes[name] = decide(inventory, policy, product) }
+  outcomes
+}
 
 pub fn decide(inventory: Inventory, policy: Policy, product: Product) -> Outcome {
   // Every shipped component is credited exactly once and in full, and nothing else is.
