@@ -80,3 +80,64 @@ test "an offer that's accepted loses no name, and reads back the same" (tokens: 
   expect written.count("MIT") == tokens.count(token => token is :mit)
   expect parse_offer(written) == offer
 }
+
+// Splits the words at each `operator` that's outside all parentheses.
+fn split_outside(words: [Text], operator: Str) -> List<List<Text>> {
+  var pieces: List<List<Text>> = [[]], depth = 0
+  for word in words {
+    if word == "(" { depth += 1 }
+    if word == ")" { depth -= 1 }
+    if word == operator and depth == 0 {
+      pieces.push([])
+    } else {
+      pieces[pieces.size - 1].push(word)
+    }
+  }
+
+  pieces
+}
+
+// A model of the parser, which works from the loosest operator inward, and not from left to right.
+// Returns the offer as `bracketed` writes it, or none if the words aren't an offer.
+fn plain_reading(words: [Text]) -> Text? {
+  for operator in ["OR", "AND"] {
+    pieces = split_outside(words, operator)
+    if pieces.size == 1 { continue }
+    var readings = List<Text>()
+    for piece in pieces { readings.push(try plain_reading(piece)) }
+    return "(" + readings.join(" {operator} ") + ")"
+  }
+
+  if words.first() == "(" and words.last() == ")" { return plain_reading(words[1..words.size - 1]) }
+  match words {
+    [name] if is_name(name) => name
+    [name, "WITH", exception] if is_name(name) and is_name(exception) => words.join(" ")
+    else => none
+  }
+}
+
+fn is_name(word: Str) -> Bool { word is not "AND" | "OR" | "WITH" | "(" | ")" }
+
+// Compares the parser with the model on these words, and on every way to add up to `more` others.
+// Returns how many of those are offers. Each name is different, so that none can stand in for
+// another.
+fn compare_from(words: List<Text>, more: Int) -> Int {
+  text = words.join(" ")
+  expected = plain_reading(words)
+  if expected is some(reading) {
+    expect bracketed(parse_offer(text)) == reading
+  } else {
+    expect parse_offer(text) fails scan.ParseError { .. }
+  }
+
+  var offers = if expected is none { 0 } else { 1 }
+  if more == 0 { return offers }
+  next_words: List<Text> = ["L{words.size}+", "AND", "OR", "WITH", "(", ")"]
+  for word in next_words { offers += compare_from(words + [word], more - 1) }
+  offers
+}
+
+test "every run of up to seven names, operators and parentheses is read as the model reads it" {
+  set_time_limit(120s)
+  expect compare_from([], 7) == 1 + 4 + 16 + 72  // That's how many offers have 1, 3, 5 and 7 words.
+}
