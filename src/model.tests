@@ -7,17 +7,23 @@ import ./notices
 import ./policy as policies
 
 const part_count = 6
-const licenses: List<Text> = ["A", "B", "C", "D", "E"]
+
+// These are five different licenses, though they look like each other and like the operators.
+const licenses: List<Text> = ["Orb", "Orb+", "Orb WITH Andy", "Andy", "With-or-later"]
 
 // Each text comes with a number that it shares with those that differ only in spacing.
 const texts: List<(Text, Int)> = [("x y", 0), (" x\n\ty ", 0), ("xy", 1), ("x Y", 2), ("x  Y", 2)]
 
-type Choice = one(Size) | both(Choice, Choice) | either(Choice, Choice)
+// One place where an expression names a license. `name` is in the case that it has there.
+data Mention { license: Size, name: Text }
+
+type Choice = one(Mention) | both(Choice, Choice) | either(Choice, Choice)
 
 // Licenses, texts and parts go by their positions. `own_text` is for the first license that's
 // named.
 data Part {
   choice: Choice,
+  written: Text,
   copyright_count: Int,
   own_text: Size?,
   ships: List<Int>,
@@ -26,25 +32,26 @@ data Part {
 
 data World { product_ships: List<Int>, parts: List<Part>, prefer: List<Int>, forbid: List<Int> }
 
-fn Choice.written(self) -> Text {
+fn Choice.mentions(self) -> List<Mention> {
   match self {
-    :one(license) => licenses[license]
-    :both(left, right) => "({left.written()} AND {right.written()})"
-    :either(left, right) => "({left.written()} OR {right.written()})"
+    :one(mention) => [mention]
+    :both(left, right) | :either(left, right) => left.mentions() + right.mentions()
   }
 }
 
 fn Choice.named(self) -> List<Int> {
-  match self {
-    :one(license) => [license]
-    :both(left, right) | :either(left, right) => left.named() + right.named()
-  }
+  Set.of(@mentions().map(mention => Int(mention.license))).keys()
+}
+
+fn Choice.name_of(self, license: Int) -> Text {
+  last = @mentions().last_where(mention => mention.license == license) else panic("it's named")
+  last.name
 }
 
 // Every way to satisfy the choice.
 fn Choice.ways(self) -> List<List<Int>> {
   match self {
-    :one(license) => [[license]]
+    :one(mention) => [[mention.license]]
     :both(left, right) => left.ways().flat_map(a => right.ways().map(b => a + b))
     :either(left, right) => left.ways() + right.ways()
   }
@@ -58,7 +65,7 @@ fn World.best_way(self, choice: Choice) -> List<Int>? {
       .keys()
       .sum(license => 1 << (@prefer.find(license) else panic("it's acceptable")))
   )
-  Set.of(choice.named()).keys().filter(license => best.has(license))
+  choice.named().filter(license => best.has(license))
 }
 
 fn World.shipped(self) -> List<Int> {
@@ -88,8 +95,10 @@ fn World.expected_file(self) -> Text {
 
       number = printed.find_where(each => texts[each.0].1 == texts[text].1) else printed.size
       if number == printed.size { printed.push((text, [])) }
-      printed[number].1.push_unique(licenses[license])
-      file += "  License: {licenses[license]} (text {number + 1})\n"
+      name = part.choice.name_of(license)
+      edit heading = printed[number].1
+      if not heading.any(each => each.upper_ascii() == name.upper_ascii()) { heading.push(name) }
+      file += "  License: {name} (text {number + 1})\n"
     }
   }
 
@@ -105,10 +114,13 @@ fn part_names(parts: [Int]) -> Text { json.encode(parts.map(at => "part{at}")) }
 
 fn Part.to_json(self, at: Int) -> Text {
   var own = Map<Text, Text>()
-  if @own_text is some(text) { own[licenses[@choice.named()[0]]] = texts[text].0 }
+  if @own_text is some(text) {
+    own[licenses[@choice.named()[0]].upper_ascii()] = texts[text].0
+  }
+
   copyrights = json.encode(List.filled_by(@copyright_count, line => "(c) {at}.{line}"))
   """
-    "part{at}": \{"license": "{@choice.written()}", "copyrights": {copyrights},
+    "part{at}": \{"license": {json.encode(@written)}, "copyrights": {copyrights},
     "texts": {json.encode(own)}, "ships": {part_names(@ships)}, "builds_with": {part_names(@tools)}}
     """
 }
@@ -127,8 +139,42 @@ fn World.policy_json(self) -> Text {
   "\{\"prefer\": {prefer}, \"forbid\": {json.encode(@forbid.map(at => copy licenses[at]))}}"
 }
 
+fn random_case(edit rng: random.Rng, word: Str) -> Text {
+  match rng.below(4) {
+    0 => word.lower_ascii()
+    1 => word.upper_ascii()
+    else => word
+  }
+}
+
+fn random_operator(edit rng: random.Rng, operator: Str) -> Text {
+  gap = if rng.below(4) == 0 { " \n\t" } else { " " }
+  "{gap}{random_case(edit rng, operator)}{gap}"
+}
+
+// Only an OR inside an AND needs parentheses, so this mostly writes chains such as A OR B AND C OR
+// D.
+fn random_writing(edit rng: random.Rng, choice: Choice, is_inside_and: Bool = false) -> Text {
+  text = match choice {
+    :one(mention) => mention.name.replace(" WITH ", random_operator(edit rng, "WITH"))
+    :both(left, right) | :either(left, right) => {
+      is_and = choice is :both(_, _)
+      sides = [left, right].map(side => random_writing(edit rng, side, is_and))
+      sides.join(random_operator(edit rng, if is_and { "AND" } else { "OR" }))
+    }
+  }
+
+  needs_parentheses = is_inside_and and choice is :either(_, _)
+  if needs_parentheses or rng.below(6) == 0 { "({text})" } else { text }
+}
+
+fn random_mention(edit rng: random.Rng) -> Mention {
+  license = rng.below(licenses.size)
+  Mention { license, name: random_case(edit rng, licenses[license]).replace(" with ", " WITH ") }
+}
+
 fn random_choice(edit rng: random.Rng, depth: Int) -> Choice {
-  if depth == 0 or rng.below(4) == 0 { return :one(rng.below(licenses.size)) }
+  if depth == 0 or rng.below(4) == 0 { return :one(random_mention(edit rng)) }
   left = random_choice(edit rng, depth - 1)
   right = random_choice(edit rng, depth - 1)
   if rng.below(3) == 0 { :both(left, right) } else { :either(left, right) }
@@ -139,19 +185,25 @@ fn random_parts(edit rng: random.Rng) -> List<Int> {
   List.filled_by(count, _ => rng.below(part_count))
 }
 
+fn random_part(edit rng: random.Rng) -> Part {
+  choice = random_choice(edit rng, 3)
+  Part {
+    written: random_writing(edit rng, choice),
+    choice,
+    copyright_count: rng.below(3),
+    own_text: if rng.below(2) == 0 { rng.below(texts.size) } else { none },
+    ships: random_parts(edit rng),
+    tools: random_parts(edit rng),
+  }
+}
+
 fn random_world(edit rng: random.Rng) -> World {
   var order = List.filled_by(licenses.size, at => at)
   rng.shuffle(edit order)
   preferred = 3 + rng.below(3)
   World {
     product_ships: random_parts(edit rng) + [0],
-    parts: List.filled_by(part_count, _ => Part {
-      choice: random_choice(edit rng, 3),
-      copyright_count: rng.below(3),
-      own_text: if rng.below(2) == 0 { rng.below(texts.size) } else { none },
-      ships: random_parts(edit rng),
-      tools: random_parts(edit rng),
-    }),
+    parts: List.filled_by(part_count, _ => random_part(edit rng)),
     prefer: order[..preferred],
     forbid: order[preferred..].first_items(1),
   }
