@@ -19,18 +19,30 @@ data Mention { license: Size, name: Text }
 
 type Choice = one(Mention) | both(Choice, Choice) | either(Choice, Choice)
 
-// Licenses, texts and parts go by their positions. `own_text` is for the first license that's
-// named.
+// A text that's given for a license.
+type Given = blank | worded(Size)
+
+// What can be wrong with a part's entry, whatever the policy is.
+type Flaw = left_out | no_license | ends_in_operator
+
+// Licenses, texts and parts go by their positions.
 data Part {
+  flaw: Flaw?,
   choice: Choice,
   written: Text,
   copyright_count: Int,
-  own_text: Size?,
+  own_texts: Map<Int, Given>,
   ships: List<Int>,
   tools: List<Int>,
 }
 
-data World { product_ships: List<Int>, parts: List<Part>, prefer: List<Int>, forbid: List<Int> }
+data World {
+  product_ships: List<Int>,
+  parts: List<Part>,
+  prefer: List<Int>,
+  forbid: List<Int>,
+  standard_texts: Map<Int, Given>,
+}
 
 fn Choice.mentions(self) -> List<Mention> {
   match self {
@@ -68,13 +80,76 @@ fn World.best_way(self, choice: Choice) -> List<Int>? {
   choice.named().filter(license => best.has(license))
 }
 
+// A part that's left out of the inventory has no links.
+fn Part.links(self) -> List<Int> {
+  if @flaw == :left_out { [] } else { @ships }
+}
+
 fn World.shipped(self) -> List<Int> {
   var found = copy @product_ships
   for _ in 0..part_count {
-    found = Set.of(found + found.flat_map(at => copy @parts[at].ships)).keys()
+    found = Set.of(found + found.flat_map(at => @parts[at].links())).keys()
   }
 
   found.sorted()
+}
+
+fn World.text_for(self, part: Part, license: Int) -> Size? {
+  given = part.own_texts.get(license) else @standard_texts.get(license)
+  if given is some(:worded(text)) { text } else { none }
+}
+
+fn World.refusal(self, part: Part) -> Text {
+  refused = part.choice.named().filter(license => not @prefer.has(license))
+  var reason = "No acceptable choice in {json.encode(part.written)}."
+  for (label, is_forbidden) in [("Forbidden", true), ("Not in the policy", false)] {
+    group = refused.filter(license => @forbid.has(license) == is_forbidden)
+    names = group.map(license => part.choice.name_of(license))
+    if names.size > 0 { reason += " {label}: {names.join(", ")}." }
+  }
+
+  reason
+}
+
+// Returns the first reason why a part can't be credited.
+fn World.problem(self, part: Part) -> Text? {
+  if part.flaw is some(flaw) {
+    return match flaw {
+      :left_out => "It isn't in the inventory."
+      :no_license => "It has no license."
+      :ends_in_operator => "Can't read the license {json.encode(part.written)}: "
+        + "expected a license's name at character {part.written.size + 1}."
+    }
+  }
+
+  best = @best_way(part.choice) else return @refusal(part)
+  for license, _ in part.own_texts {
+    if not part.choice.named().has(license) {
+      return "It has a text for {licenses[license].lower_ascii()}, which isn't one of its licenses."
+    }
+  }
+
+  lacking = try best.first_where(license => @text_for(part, license) is none)
+  "There's no text for {part.choice.name_of(lacking)}, which the policy chose."
+}
+
+// Returns the product's section of UNRESOLVED.txt, if it's blocked.
+fn World.expected_cases(self) -> Text? {
+  shipped = @shipped()
+  var cases = List<Text>()
+  for at in shipped {
+    problem = @problem(@parts[at]) else continue
+    var users = shipped.filter(user => @parts[user].links().has(at)).map(user => "part{user}")
+    if @product_ships.has(at) { users.insert(0, "the product itself") }
+    cases.push("  part{at}\n    {problem}\n    Shipped by: {users.join(", ")}\n")
+  }
+
+  if cases.is_empty() { return none }
+  "app is blocked by {components(cases.size)}\n{cases.join("")}"
+}
+
+fn components(count: Int) -> Text {
+  if count == 1 { "1 component" } else { "{count} components" }
 }
 
 // Only for a world whose product isn't blocked.
@@ -87,12 +162,7 @@ fn World.expected_file(self) -> Text {
     file += "\npart{at}\n"
     for line in 0..part.copyright_count { file += "  (c) {at}.{line}\n" }
     for license in @best_way(part.choice) else panic("the product isn't blocked") {
-      text = if part.own_text is some(own) and license == part.choice.named()[0] {
-        own
-      } else {
-        license
-      }
-
+      text = @text_for(part, license) else panic("the product isn't blocked")
       number = printed.find_where(each => texts[each.0].1 == texts[text].1) else printed.size
       if number == printed.size { printed.push((text, [])) }
       name = part.choice.name_of(license)
@@ -112,12 +182,15 @@ fn World.expected_file(self) -> Text {
 
 fn part_names(parts: [Int]) -> Text { json.encode(parts.map(at => "part{at}")) }
 
-fn Part.to_json(self, at: Int) -> Text {
-  var own = Map<Text, Text>()
-  if @own_text is some(text) {
-    own[licenses[@choice.named()[0]].upper_ascii()] = texts[text].0
-  }
+fn Given.text(self) -> Text {
+  if self is :worded(text) { texts[text].0 } else { " \n\u{a0}" }
+}
 
+fn Part.to_json(self, at: Int) -> Text? {
+  if @flaw == :left_out { return none }
+  own = Map.of_pairs(
+    @own_texts.map((license, given) => (licenses[license].upper_ascii(), given.text()))
+  )
   copyrights = json.encode(List.filled_by(@copyright_count, line => "(c) {at}.{line}"))
   """
     "part{at}": \{"license": {json.encode(@written)}, "copyrights": {copyrights},
@@ -126,8 +199,9 @@ fn Part.to_json(self, at: Int) -> Text {
 }
 
 fn World.inventory_json(self) -> Text {
-  parts = List.filled_by(part_count, at => @parts[at].to_json(at)).join(",")
-  standard = Map.of_pairs(List.filled_by(licenses.size, at => (licenses[at], texts[at].0)))
+  parts = List.filled_by(part_count, at => at).filter_map(at => @parts[at].to_json(at)).join(",")
+  standard =
+    Map.of_pairs(@standard_texts.map((license, given) => (licenses[license], given.text())))
   """
     \{"products": \{"app": \{"ships": {part_names(@product_ships)}}},
     "components": \{{parts}}, "texts": {json.encode(standard)}}
@@ -152,8 +226,7 @@ fn random_operator(edit rng: random.Rng, operator: Str) -> Text {
   "{gap}{random_case(edit rng, operator)}{gap}"
 }
 
-// Only an OR inside an AND needs parentheses, so this mostly writes chains such as A OR B AND C OR
-// D.
+// Only an OR inside an AND needs parentheses, so this mostly writes chains, like A OR B AND C.
 fn random_writing(edit rng: random.Rng, choice: Choice, is_inside_and: Bool = false) -> Text {
   text = match choice {
     :one(mention) => mention.name.replace(" WITH ", random_operator(edit rng, "WITH"))
@@ -185,13 +258,33 @@ fn random_parts(edit rng: random.Rng) -> List<Int> {
   List.filled_by(count, _ => rng.below(part_count))
 }
 
+fn random_given(edit rng: random.Rng) -> Given {
+  if rng.below(20) == 0 { :blank } else { :worded(rng.below(texts.size)) }
+}
+
+fn random_flaw(edit rng: random.Rng) -> Flaw? {
+  if rng.below(20) == 0 { Flaw.all[rng.below(Flaw.all.size)] } else { none }
+}
+
 fn random_part(edit rng: random.Rng) -> Part {
   choice = random_choice(edit rng, 3)
+  var own_texts = Map<Int, Given>()
+  for license in 0..licenses.size {
+    odds = if choice.named().has(license) { 3 } else { 80 }
+    if rng.below(odds) == 0 { own_texts[license] = random_given(edit rng) }
+  }
+
+  flaw = random_flaw(edit rng)
   Part {
-    written: random_writing(edit rng, choice),
+    flaw,
+    written: match flaw {
+      some(:no_license) => " "
+      some(:ends_in_operator) => random_writing(edit rng, choice) + " OR"
+      else => random_writing(edit rng, choice)
+    },
     choice,
     copyright_count: rng.below(3),
-    own_text: if rng.below(2) == 0 { rng.below(texts.size) } else { none },
+    own_texts,
     ships: random_parts(edit rng),
     tools: random_parts(edit rng),
   }
@@ -201,33 +294,48 @@ fn random_world(edit rng: random.Rng) -> World {
   var order = List.filled_by(licenses.size, at => at)
   rng.shuffle(edit order)
   preferred = 3 + rng.below(3)
+  var standard_texts = Map<Int, Given>()
+  for license in 0..licenses.size {
+    if rng.below(20) != 0 { standard_texts[license] = random_given(edit rng) }
+  }
+
   World {
     product_ships: random_parts(edit rng) + [0],
     parts: List.filled_by(part_count, _ => random_part(edit rng)),
     prefer: order[..preferred],
     forbid: order[preferred..].first_items(1),
+    standard_texts,
   }
 }
 
 test "a product's file, or what blocks it, matches the model" {
-  var rng = random.new(1), ready_count = 0
-  for _ in 0..1000 {
+  var rng = random.new(1), ready_count = 0, lists = ""
+  for _ in 0..2000 {
     world = random_world(edit rng)
     inventory = inventories.parse(world.inventory_json())
-    blockers = world.shipped().filter(at => world.best_way(world.parts[at].choice) is none)
     match notices.decide(
       inventory,
       policies.parse(world.policy_json()),
       inventory.products["app"],
     ) {
       :ready(ready) => {
-        expect blockers.is_empty()
+        expect world.expected_cases() is none
         expect documents.notices_text("app", ready) == world.expected_file()
         ready_count += 1
       }
-      :blocked(cases) => expect cases.map(case => case.name) == blockers.map(at => "part{at}")
+      :blocked(cases) => {
+        list = documents.unresolved_text(Map.of_pairs([("app", cases)]))
+        expect list == world.expected_cases()
+        lists += list
+      }
     }
   }
 
-  expect 200 <= ready_count <= 800  // Both outcomes have to be well tried.
+  // Both outcomes, and each reason, have to be well tried.
+  expect 400 <= ready_count <= 1600
+  reasons = [
+    "isn't in the", "has no license", "Can't read", "Forbidden", "Not in the policy", "no text for",
+    "has a text for",
+  ]
+  for reason in reasons { expect lists.count(reason) >= 50 }
 }
