@@ -1,5 +1,7 @@
 // These tests run the real main on a simulated machine.
+import random
 import server/scenarios { CommandResult, check_concurrent, read_file, run_command, write_file }
+import ./model
 
 const products_json = `
   "products": {"app": {"ships": ["zip"], "builds_with": ["cc"]}, "sdk": {"ships": ["zip", "cc"]}}
@@ -103,6 +105,22 @@ test "every blocked product loses its old file, whichever they are" with scenari
           """)
         .join("\n")
   })
+}
+
+test "each run leaves the model's files, whatever the earlier runs left" (seed: u32)
+    with scenarios {
+  var rng = random.new(seed)
+  with_tool(
+    () => for _ in 0..4 {
+      world = model.random_world(edit rng)
+      expected = world.expected_run()
+      write_file("in.json", world.inventory_json())
+      write_file("strict.json", world.policy_json())
+      expect run_command(strict)
+        == CommandResult { exit_code: expected.exit_code, stdout: expected.summary }
+      for name, contents in expected.files { expect read_file("out/{name}") == contents }
+    }
+  )
 }
 
 test "bad input changes nothing" with scenarios {

@@ -1,4 +1,4 @@
-// Compares whole notices files with a slow model, which shares no code with the program.
+// Compares whole output files with a slow model, which shares no code with the program.
 import json
 import random
 import ./documents
@@ -6,7 +6,10 @@ import ./inventory as inventories
 import ./notices
 import ./policy as policies
 
-const part_count = 6
+// These are different components, in the order that they're credited.
+const part_names: List<Text> = ["ant", "Bee", "bee", "CAT", "Cat", "cat"]
+const part_count = part_names.size
+const product_names: List<Text> = ["sdk", "app", "cli"]
 
 // These are five different licenses, though they look like each other and like the operators.
 const licenses: List<Text> = ["Orb", "Orb+", "Orb WITH Andy", "Andy", "With-or-later"]
@@ -36,8 +39,8 @@ data Part {
   tools: List<Int>,
 }
 
-data World {
-  product_ships: List<Int>,
+pub type World {
+  products: List<List<Int>>,  // The parts that each one ships directly.
   parts: List<Part>,
   prefer: List<Int>,
   forbid: List<Int>,
@@ -85,8 +88,8 @@ fn Part.links(self) -> List<Int> {
   if @flaw == :left_out { [] } else { @ships }
 }
 
-fn World.shipped(self) -> List<Int> {
-  var found = copy @product_ships
+fn World.shipped(self, product: Int) -> List<Int> {
+  var found = copy @products[product]
   for _ in 0..part_count {
     found = Set.of(found + found.flat_map(at => @parts[at].links())).keys()
   }
@@ -134,32 +137,34 @@ fn World.problem(self, part: Part) -> Text? {
 }
 
 // Returns the product's section of UNRESOLVED.txt, if it's blocked.
-fn World.expected_cases(self) -> Text? {
-  shipped = @shipped()
+fn World.expected_cases(self, product: Int) -> Text? {
+  shipped = @shipped(product)
   var cases = List<Text>()
   for at in shipped {
     problem = @problem(@parts[at]) else continue
-    var users = shipped.filter(user => @parts[user].links().has(at)).map(user => "part{user}")
-    if @product_ships.has(at) { users.insert(0, "the product itself") }
-    cases.push("  part{at}\n    {problem}\n    Shipped by: {users.join(", ")}\n")
+    var users =
+      shipped.filter(user => @parts[user].links().has(at)).map(user => copy part_names[user])
+    if @products[product].has(at) { users.insert(0, "the product itself") }
+    cases.push("  {part_names[at]}\n    {problem}\n    Shipped by: {users.join(", ")}\n")
   }
 
   if cases.is_empty() { return none }
-  "app is blocked by {components(cases.size)}\n{cases.join("")}"
+  "{product_names[product]} is blocked by {components(cases.size)}\n{cases.join("")}"
 }
 
 fn components(count: Int) -> Text {
   if count == 1 { "1 component" } else { "{count} components" }
 }
 
-// Only for a world whose product isn't blocked.
-fn World.expected_file(self) -> Text {
-  var file = "Third-party notices for app\n\nIt includes the components below. "
-  file += "The texts of their licenses follow the list.\n"
+// Only for a product that isn't blocked.
+fn World.expected_file(self, product: Int) -> Text {
+  var file = "Third-party notices for {product_names[product]}\n\n"
+  if @products[product].is_empty() { return file + "It includes no third-party components.\n" }
+  file += "It includes the components below. The texts of their licenses follow the list.\n"
   var printed = List<(Size, List<Text>)>()
-  for at in @shipped() {
+  for at in @shipped(product) {
     part = @parts[at]
-    file += "\npart{at}\n"
+    file += "\n{part_names[at]}\n"
     for line in 0..part.copyright_count { file += "  (c) {at}.{line}\n" }
     for license in @best_way(part.choice) else panic("the product isn't blocked") {
       text = @text_for(part, license) else panic("the product isn't blocked")
@@ -180,7 +185,29 @@ fn World.expected_file(self) -> Text {
   file
 }
 
-fn part_names(parts: [Int]) -> Text { json.encode(parts.map(at => "part{at}")) }
+// What the command prints, and what each file holds afterward, or none if it mustn't be there.
+pub data Expected { exit_code: u8, summary: Text, files: Map<Text, Text?> }
+
+pub fn World.expected_run(self) -> Expected {
+  var summary = "", files = Map<Text, Text?>(), sections = List<Text>()
+  for product, name in product_names {
+    file = "NOTICES-{name}.txt"
+    if @expected_cases(product) is some(section) {
+      count = @shipped(product).count(at => @problem(@parts[at]) is not none)
+      summary += "{name}: BLOCKED by {components(count)}, see UNRESOLVED.txt\n"
+      files[file] = none
+      sections.push(section)
+    } else {
+      summary += "{name}: credited {components(@shipped(product).size)} in {file}\n"
+      files[file] = @expected_file(product)
+    }
+  }
+
+  files["UNRESOLVED.txt"] = sections.join("\n")
+  Expected { exit_code: if sections.is_empty() { 0 } else { 1 }, summary, files }
+}
+
+fn links_json(parts: [Int]) -> Text { json.encode(parts.map(at => copy part_names[at])) }
 
 fn Given.text(self) -> Text {
   if self is :worded(text) { texts[text].0 } else { " \n\u{a0}" }
@@ -193,22 +220,26 @@ fn Part.to_json(self, at: Int) -> Text? {
   )
   copyrights = json.encode(List.filled_by(@copyright_count, line => "(c) {at}.{line}"))
   """
-    "part{at}": \{"license": {json.encode(@written)}, "copyrights": {copyrights},
-    "texts": {json.encode(own)}, "ships": {part_names(@ships)}, "builds_with": {part_names(@tools)}}
+    "{part_names[at]}": \{"license": {json.encode(@written)}, "copyrights": {copyrights},
+    "texts": {json.encode(own)}, "ships": {links_json(@ships)}, "builds_with": {links_json(@tools)}}
     """
 }
 
-fn World.inventory_json(self) -> Text {
+pub fn World.inventory_json(self) -> Text {
+  products = List.filled_by(
+    product_names.size,
+    at => "\"{product_names[at]}\": \{\"ships\": {links_json(@products[at])}}",
+  )
   parts = List.filled_by(part_count, at => at).filter_map(at => @parts[at].to_json(at)).join(",")
   standard =
     Map.of_pairs(@standard_texts.map((license, given) => (licenses[license], given.text())))
   """
-    \{"products": \{"app": \{"ships": {part_names(@product_ships)}}},
+    \{"products": \{{products.join(",")}},
     "components": \{{parts}}, "texts": {json.encode(standard)}}
     """
 }
 
-fn World.policy_json(self) -> Text {
+pub fn World.policy_json(self) -> Text {
   prefer = json.encode(@prefer.map(at => licenses[at].lower_ascii()))
   "\{\"prefer\": {prefer}, \"forbid\": {json.encode(@forbid.map(at => copy licenses[at]))}}"
 }
@@ -290,7 +321,7 @@ fn random_part(edit rng: random.Rng) -> Part {
   }
 }
 
-fn random_world(edit rng: random.Rng) -> World {
+pub fn random_world(edit rng: random.Rng) -> World {
   var order = List.filled_by(licenses.size, at => at)
   rng.shuffle(edit order)
   preferred = 3 + rng.below(3)
@@ -300,7 +331,7 @@ fn random_world(edit rng: random.Rng) -> World {
   }
 
   World {
-    product_ships: random_parts(edit rng) + [0],
+    products: [random_parts(edit rng) + [0], random_parts(edit rng), random_parts(edit rng)],
     parts: List.filled_by(part_count, _ => random_part(edit rng)),
     prefer: order[..preferred],
     forbid: order[preferred..].first_items(1),
@@ -316,16 +347,16 @@ test "a product's file, or what blocks it, matches the model" {
     match notices.decide(
       inventory,
       policies.parse(world.policy_json()),
-      inventory.products["app"],
+      inventory.products["sdk"],
     ) {
       :ready(ready) => {
-        expect world.expected_cases() is none
-        expect documents.notices_text("app", ready) == world.expected_file()
+        expect world.expected_cases(0) is none
+        expect documents.notices_text("sdk", ready) == world.expected_file(0)
         ready_count += 1
       }
       :blocked(cases) => {
-        list = documents.unresolved_text(Map.of_pairs([("app", cases)]))
-        expect list == world.expected_cases()
+        list = documents.unresolved_text(Map.of_pairs([("sdk", cases)]))
+        expect list == world.expected_cases(0)
         lists += list
       }
     }
