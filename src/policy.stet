@@ -103,7 +103,12 @@ proof fn in_both(policy: Policy, offer: Offer, first: Set<Key>, second: Set<Key>
 }
 
 // A license that isn't acceptable comes after all that are.
-fn Policy.rank(self, key: Key) -> Int { @ranks.get(key) else Int.max_value() }
+fn Policy.rank(self, key: Key) -> Int {
+  // Both `choose` and its claims go by this, so a slip here would otherwise leave them agreeing.
+  claim if @ranks.get(key) is some(position) { result == position }
+
+  @ranks.get(key) else Int.max_value()
+}
 
 // Returns the best acceptable choice, if there's any.
 //
