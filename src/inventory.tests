@@ -81,6 +81,30 @@ test "a component that's unclear is refused" {
   expect mistake_in(components: components) == message
 }
 
+test "no kind of line break can start a false credit" {
+  code = each("000a", "000b", "000c", "000d", "001b", "001e", "0085", "2028", "2029")
+  broken = `"a\u` + code + `b"`
+  expect mistake_in(products: broken + ": \{}") is some(message) and message.contains("one line")
+  components = each(
+    broken + ": \{}",
+    `"a": {"copyrights": [` + broken + "]}",
+    `"a": {"ships": [` + broken + "]}",
+  )
+  expect mistake_in(components: components) is some(said) and said.contains("one line")
+}
+
+test "copyright lines are read as they're written, even if they repeat" {
+  inventory =
+    parse(`{"products": {}, "components": {"a": {"copyrights": ["© Zoë", " (c)\tAnn ", "© Zoë"]}}}`)
+  expect inventory.components["a"].copyrights == ["© Zoë", " (c)\tAnn ", "© Zoë"]
+}
+
+test "a field that's given twice can't hide the first one's credits" {
+  field = each("copyrights", "ships")
+  expect mistake_in(components: "\"a\": \{\"{field}\": [\"x\"], \"{field}\": []}")
+    == "components.a.{field}: line 1: appears twice"
+}
+
 test "a damaged inventory is read or refused, without a crash" (position: u16, new_byte: u8?) {
   var source = copy sample.bytes
   at = Int(position) % source.size

@@ -32,10 +32,17 @@ test "an offer with 2^200 choices is decided at once" {
   expect parse(json.encode(PolicyFile { prefer })).choose(offer) == Set.of(prefer[..200])
 }
 
+test "a license counts even inside 990 levels of parentheses" {
+  (opening, closing) = ("A AND (X OR (".repeat(495), "))".repeat(495))
+  expect chosen("{opening}B{closing}") == ["a", "b"]
+  expect chosen("{opening}X{closing}") is none
+}
+
 test "a policy that's unclear is refused" {
   (source, message) = each(
     (`{"prefer": ["MIT"], "forbid": ["mit"]}`, "MIT is both preferred and forbidden"),
     (`{"prefer": ["MIT", "Zlib", "mit"]}`, "mit is preferred twice"),
+    (`{"prefer": ["X"], "forbid": ["X"], "forbid": []}`, "forbid: line 1: appears twice"),
     (`{"prefer": [], "forbid": ["A OR B"]}`, `"A OR B" isn't the name of one license`),
   )
   expect parse(source) fails Mistake { message: said } and said == message

@@ -31,3 +31,8 @@ test "the first spacing is the one that's kept" {
   expect positions == [0, 1, 0, 1, 0]
   expect wordings.texts == ["a  b", "c"]
 }
+
+test "of the first 256 characters, just five are spacing" {
+  spacing = List.filled_by(256, code => Char(u8(code))).filter(c => are_merged("a b", "a{c}b"))
+  expect spacing == ['\t', '\n', '\u{c}', '\r', ' ']
+}
