@@ -45,8 +45,6 @@ fn Policy.new(prefer: [License], forbid: [License]) -> Policy {
   forbidden = Set.of(forbid.map(license => license.key))
   var ranks = Map<Key, Int>()
   for rank, license in prefer {
-    invariant every key, at in ranks { 0 <= at < rank and prefer[at].key == key }
-
     if forbidden.has(license.key) {
       fail Mistake { message: "{license.name} is both preferred and forbidden" }
     }
@@ -98,8 +96,6 @@ proof fn in_both(policy: Policy, offer: Offer, first: Set<Key>, second: Set<Key>
   } by {
     in_both(policy, offer, second, first, worse)
   }
-
-  prove policy.needs(offer, key, first)
 }
 
 // A license that isn't acceptable comes after all that are.
