@@ -54,19 +54,42 @@ a shipped component that:
 | 3 | The output couldn't be written. Don't release from that folder. |
 
 ## What's proved, and what's tested
-These are proved of the credits that are worked out for a product:
+The proofs start from the inventory, the policy and the license expressions as they were parsed, and
+stop at the calls that save and remove files. They don't rule out a crash.
+
+Proved of the credits that are worked out for a product:
 - They cover all that the product's `ships` links lead to, and nothing else. Each component is there
   exactly once, with all its copyright lines.
-- No chosen license is forbidden. The chosen ones satisfy the component's offer, are all in `prefer`,
-  and no acceptable choice is better.
-- A shipped component with no acceptable choice blocks the product, and is among its cases.
-- A product isn't blocked if each component that it ships has an acceptable choice, a text for every
-  acceptable license that it offers, and none for a license that it doesn't offer. That only the
-  chosen licenses need texts is tested.
+- No credit names a forbidden license, or lists a license twice. The ones that it names satisfy the
+  component's offer, are all in `prefer`, and are the one best acceptable choice.
+- A shipped component blocks the product, and is among its cases, just when it has no acceptable
+  choice, lacks the text of a chosen license, or has a text for a license that it doesn't offer.
+  Nothing else blocks a product, so a license that isn't chosen needs no text.
 - Each chosen license points to a text that has the same words, in the same order, as the one that
-  was given. No two of a product's texts differ only in spaces, tabs and line breaks.
+  was given. There's no other text, and no two differ only in spacing.
 
-The rest is only tested: reading the JSON and the license expressions, laying the credits and cases
-out as text, saving and removing files, and the exit codes. The tests compare whole files with a slow
-model's, and try crashes, disk faults and two runs at once. An inventory of 50,000 components (56 MB)
-and four products takes about a second and 280 MB.
+Proved of the output:
+- After its opening lines, a notices file has one entry for each credit, with its name, its copyright
+  lines, its licenses and their texts' numbers. Then it has each text once, whole and under that
+  number, and nothing else. A text's heading names only licenses that use it.
+- A notices file is only saved for a product that isn't blocked, and holds that product's own credits.
+- Every blocked product's earlier file is removed before anything is saved. No other file is removed,
+  apart from `UNRESOLVED.txt`.
+- Except for `--help`, the exit code is 0 just when no product is blocked and every file was saved.
+
+The rest is only tested:
+- **Reading the JSON, and the license names in it.** That a name or a copyright line is one line is
+  checked at run time, as it's read.
+- **What a license expression means.** The parser is compared with a second one on every sequence of
+  up to seven names, operators and parentheses, and the model below draws longer ones.
+- **What's said of a blocked product:** each reason, who ships the component, and the contents of
+  `UNRESOLVED.txt`.
+- The order of credits and licenses, and that a text's heading leaves no license out.
+- The files' names and folder, the printed summary, and which of the exit codes 1, 2 and 3 is given.
+- What's left after a crash, a disk fault or two runs at once.
+
+A slow model checks the whole command's files, summary and exit code on random inventories of three
+products. It draws expressions with chains, `WITH` and `+`, names that differ only in case, and each
+kind of problem that blocks a product.
+
+An inventory of 50,000 components (56 MB) and four products takes one to two seconds and 280 MB.
