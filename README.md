@@ -64,7 +64,8 @@ Proved of the credits that are worked out for a product:
   component's offer, are all in `prefer`, and are the one best acceptable choice.
 - A shipped component blocks the product, and is among its cases, just when it has no acceptable
   choice, lacks the text of a chosen license, or has a text for a license that it doesn't offer.
-  Nothing else blocks a product, so a license that isn't chosen needs no text.
+  One with no entry or no readable license has no acceptable choice. Nothing else blocks a product,
+  so a license that isn't chosen needs no text.
 - Each chosen license points to a text that has the same words, in the same order, as the one that
   was given. There's no other text, and no two differ only in spacing.
 
@@ -75,11 +76,12 @@ Proved of the output:
 - A notices file is only saved for a product that isn't blocked, and holds that product's own credits.
 - Every blocked product's earlier file is removed before anything is saved. No other file is removed,
   apart from `UNRESOLVED.txt`.
-- Except for `--help`, the exit code is 0 just when no product is blocked and every file was saved.
+- A run that gets as far as its inputs exits with 0 just when no product is blocked and every file
+  was saved.
 
 The rest is only tested:
-- **Reading the JSON, and the license names in it.** That a name or a copyright line is one line is
-  checked at run time, as it's read.
+- **Reading the options, the JSON and the license names in it.** That a name or a copyright line is
+  one line is checked at run time, as it's read.
 - **What a license expression means.** The parser is compared with a second one on every sequence of
   up to seven names, operators and parentheses, and the model below draws longer ones.
 - **What's said of a blocked product:** each reason, who ships the component, and the contents of
