@@ -107,6 +107,25 @@ test "every blocked product loses its old file, whichever they are" with scenari
   })
 }
 
+test "a blocked product loses its old file, even if another's can't be removed" with scenarios {
+  with_tool(() => {
+    write_file(
+      "in.json",
+      `{"products": {"app": {"ships": ["cc"]}, "sdk": {"ships": ["cc"]}}, ` + components_json + "}",
+    )
+    expect run_command(lenient).exit_code == 0
+    scenarios.remove_file("out/NOTICES-app.txt")
+    write_file("out/NOTICES-app.txt/inside", "mine")
+
+    expect run_command(strict) == CommandResult {
+      exit_code: 3,
+      stderr: "notices: the output is incomplete: out/NOTICES-app.txt: the folder isn't empty\n",
+    }
+
+    expect read_file("out/NOTICES-sdk.txt") is none and read_file("out/UNRESOLVED.txt") is none
+  })
+}
+
 test "each run leaves the model's files, whatever the earlier runs left" (seed: u32)
     with scenarios {
   var rng = random.new(seed)

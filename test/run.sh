@@ -40,6 +40,13 @@ expect_exit 1 "$PROGRAM" inventory.json --policy policy.json --out release/notic
 expect_text release/notices/UNRESOLVED.txt 'Forbidden: GPL.'
 test "$(LC_ALL=C ls -A release/notices | tr '\n' ' ')" = 'NOTICES-app.txt UNRESOLVED.txt '
 
+# A blocked product loses its old file even if that's a link, and what the link led to is left alone.
+echo 'an old notice' > kept.txt
+ln -s ../../kept.txt release/notices/NOTICES-sdk.txt
+expect_exit 1 "$PROGRAM" inventory.json --policy policy.json --out release/notices
+test ! -L release/notices/NOTICES-sdk.txt
+expect_text kept.txt 'an old notice'
+
 expect_exit 2 "$PROGRAM" missing --policy policy.json --out release/notices
 expect_text err 'no such file or folder'
 
