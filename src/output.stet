@@ -17,6 +17,10 @@ spec fn was_removed(name: Str) -> Bool {
   any io.Folder.remove(_, removed, _) returned _ { removed == name }
 }
 
+spec fn tried_to_remove(name: Str) -> Bool {
+  was_removed(name) or any io.Folder.remove(_, tried, _) failed _ { tried == name }
+}
+
 // The list is removed first and saved last, so a folder that has one holds a finished run.
 pub fn write(path: Path, outcomes: Map<ProductName, Outcome>) {
   // A notices file is only saved for a product that's ready, and holds that product's page.
@@ -41,6 +45,11 @@ pub fn write(path: Path, outcomes: Map<ProductName, Outcome>) {
     every product, outcome in outcomes {
       outcome is :ready(_) or (was_removed(notices_name(product)) and name != notices_name(product))
     }
+  }
+
+  // Even a run that fails, once it has changed the folder, tries to remove every one of those.
+  claim not was_removed(list_name) or every product, outcome in outcomes {
+    outcome is :ready(_) or tried_to_remove(notices_name(product))
   }
 
   // No other file is removed, apart from the list.
