@@ -42,3 +42,7 @@
   inventory.
 - Each file is replaced whole. `UNRESOLVED.txt` is removed first and saved last, so a folder without
   it holds an unfinished run. Runs that share a folder take turns.
+- A file that can't be removed or saved doesn't stop other blocked products from losing theirs. But a
+  run that's refused, or that fails before it has removed `UNRESOLVED.txt`, changes no file.
+- No link in the output folder is followed. One in place of a blocked product's file is removed, and
+  one in place of a ready product's makes the run fail.

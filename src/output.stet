@@ -71,17 +71,24 @@ pub fn write(path: Path, outcomes: Map<ProductName, Outcome>) {
   folder.remove(list_name)
 
   // An earlier run's file mustn't go out with a product that's now blocked. These are removed
-  // before anything is saved, since saving is likelier to fail.
-  var blocked = Map<Text, List<Case>>()
+  // before anything is saved, since saving is likelier to fail, and one that can't be removed
+  // doesn't keep the others.
+  var blocked = Map<Text, List<Case>>(), first_failure: io.Error? = none
   for product, outcome in outcomes {
     invariant every done, its_outcome in outcomes {
+      _rest.has(done) or its_outcome is :ready(_) or tried_to_remove(notices_name(done))
+    }
+
+    invariant first_failure is not none or every done, its_outcome in outcomes {
       _rest.has(done) or its_outcome is :ready(_) or was_removed(notices_name(done))
     }
 
     :blocked(cases) = outcome else continue
-    folder.remove(notices_name(product))
+    folder.remove(notices_name(product)) catch e { first_failure = first_failure else e }
     blocked[product] = cases
   }
+
+  if first_failure is some(e) { fail e }
 
   for product, outcome in outcomes {
     :ready(notices) = outcome else continue
@@ -91,8 +98,15 @@ pub fn write(path: Path, outcomes: Map<ProductName, Outcome>) {
   folder.save(list_name, documents.unresolved_text(blocked))
 }
 
-// Whether `write` would replace or remove this file.
+// Whether `write` would replace or remove this file. Like `write`, it follows no link in the
+// folder.
 pub fn would_overwrite(path: Path, products: [ProductName], file: Path) -> Bool {
+  folder = io.Folder.open_to_read(path) catch io.Error { reason: :missing, .. } { return false }
+  input = io.stat(file) else return false
   names = products.map(product => notices_name(product)) + [list_name]
-  names.any(name => io.is_same_file("{path}/{name}", file))
+  names.any(name => {
+    // No file has a name that's too long for the disk.
+    found = folder.stat(name) catch io.Error { reason: :invalid, .. } { none }
+    found is some(output) and output.is_same_file(input)
+  })
 }

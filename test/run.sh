@@ -47,6 +47,17 @@ expect_exit 1 "$PROGRAM" inventory.json --policy policy.json --out release/notic
 test ! -L release/notices/NOTICES-sdk.txt
 expect_text kept.txt 'an old notice'
 
+# An input in the output folder is safe, whichever way it's reached.
+mkdir both
+cp inventory.json both/NOTICES-sdk.txt
+ln -s both/NOTICES-sdk.txt linked.json
+ln -s both linked
+for arguments in 'linked.json --out both' 'both/NOTICES-sdk.txt --out linked'; do
+  expect_exit 2 "$PROGRAM" $arguments --policy policy.json
+  expect_text err 'the output would overwrite it'
+  cmp inventory.json both/NOTICES-sdk.txt
+done
+
 expect_exit 2 "$PROGRAM" missing --policy policy.json --out release/notices
 expect_text err 'no such file or folder'
 
