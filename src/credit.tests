@@ -51,6 +51,12 @@ test "a missing text doesn't change the choice" {
   expect terms_for(`{"license": "MIT", "texts": {"MIT": " \n"}}`) fails Problem.no_text("MIT")
 }
 
+test "a text that's only a byte-order mark is missing" {
+  // That's what an empty license file holds, if certain editors saved it.
+  component = `{"license": "MIT", "texts": {"MIT": "\ufeff\r\n"}}`
+  expect terms_for(component) fails Problem.no_text("MIT")
+}
+
 test "a text under a misspelled name isn't dropped in silence" {
   expect terms_for(`{"license": "MIT", "texts": {"MTI": "own"}}`) fails Problem.text_not_on_offer(
     "mti"
