@@ -1,3 +1,4 @@
+import unicode
 import ./inventory as inventories
 import ./policy as policies
 
@@ -55,6 +56,39 @@ test "a text that's only a byte-order mark is missing" {
   // That's what an empty license file holds, if certain editors saved it.
   component = `{"license": "MIT", "texts": {"MIT": "\ufeff\r\n"}}`
   expect terms_for(component) fails Problem.no_text("MIT")
+}
+
+// The code points that leave no mark on a page, by Unicode's own lists.
+fn unseen_codes() -> Set<Int> {
+  var codes = Set<Int>()
+  for property in ["White_Space", "Cc", "Default_Ignorable_Code_Point"] {
+    ranges = unicode.property_ranges(property) else panic("Unicode has this property")
+    for range in ranges.chunks(2) {
+      for code in range[0]..=range[1] { codes.add(code) }
+    }
+  }
+
+  codes
+}
+
+test "a text, a name or a copyright line is blank just when a reader would see nothing" {
+  set_time_limit(120s)
+  unseen = unseen_codes()
+  var inventory = Inventory { products: Map(), components: Map() }
+  for code in 0..=0x10ffff {
+    c = Char.of(u32(code)) else continue
+    text = " {c}\t{c}"
+    is_seen = not unseen.has(code)
+    inventory.texts["mit"] = text
+    expect text_of(inventory, Component {}, "mit") == if is_seen { text } else { none }
+    expect (Line.of(text) is not none) == is_seen
+    expect (inventories.ProductName.of(text) is not none) == (is_seen and c is not '/' | '\\')
+  }
+}
+
+test "what can't be seen is kept, beside what can" {
+  component = `{"license": "MIT", "texts": {"MIT": "\ufeffown\u200b"}}`
+  expect terms_for(component) == [("MIT", "\u{feff}own\u{200b}")]
 }
 
 test "a text under a misspelled name isn't dropped in silence" {
