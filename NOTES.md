@@ -28,7 +28,9 @@
 - A license expression with about 1,000 levels of parentheses, or more, counts as unreadable.
 - Spacing means spaces, tabs, line breaks and form feeds. A no-break space is part of a word.
 - Merged texts are printed as the first credit that uses them has them, even under different license
-  names. A blank text counts as missing.
+  names.
+- Blank means nothing but spaces, control characters and invisible ones, such as a byte-order mark. A
+  blank text counts as missing, and the standard text doesn't stand in for a component's blank one.
 - Credits are sorted by name, ignoring ASCII case. Copyright lines and licenses keep their order.
 - A license that an expression names twice is listed once, in its first place and its last spelling.
 - A component may have no copyright lines, and links may form cycles.

@@ -86,6 +86,7 @@ The rest is only tested:
   up to seven names, operators and parentheses, and the model below draws longer ones.
 - **What's said of a blocked product:** each reason, who ships the component, and the contents of
   `UNRESOLVED.txt`.
+- What counts as blank, which is tried for every character. A blank text is a missing one.
 - The order of credits and licenses, and that a text's heading leaves no license out.
 - The files' names and folder, the printed summary, and which of the exit codes 1, 2 and 3 is given.
 - What's left after a crash, a disk fault or two runs at once.

@@ -1,6 +1,5 @@
 // Crediting one component: which licenses it's used under, and with which texts.
-import unicode
-import ./inventory { Component, Inventory, Line }
+import ./inventory { Component, Inventory, Line, looks_blank }
 import ./license { Key, Offer, mentions, parse_offer }
 import ./policy { Policy, one_choice_is_best }
 import ./wordings { Wordings, same_words }
@@ -145,7 +144,7 @@ pub fn of(inventory: Inventory, policy: Policy, name: Line, edit wordings: Wordi
 // A component's own text comes before the standard one, and a blank text counts as none.
 fn text_of(inventory: Inventory, component: Component, key: Key) -> Str? {
   claim match component.texts.get(key) else inventory.texts.get(key) {
-    some(given) if not unicode.trim(given).is_empty() => result == given
+    some(given) if not looks_blank(given) => result == given
     else => result is none
   }
 
@@ -155,7 +154,7 @@ fn text_of(inventory: Inventory, component: Component, key: Key) -> Str? {
     try inventory.texts.get(key)
   }
 
-  if unicode.trim(text).is_empty() { none } else { text }
+  if looks_blank(text) { none } else { text }
 }
 
 fn refusal(written: Str, names: Map<Key, Text>, policy: Policy) -> Problem {

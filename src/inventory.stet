@@ -28,8 +28,15 @@ pub data Component is Json {
   builds_with: List<Line> = [],
 }
 
+// Whether a reader would see nothing. `is_blank` misses controls and some invisible characters.
+pub fn looks_blank(text: Str) -> Bool {
+  text.chars.all(
+    c => c.is_space() or unicode.category(c) is :control or unicode.is_default_ignorable(c)
+  )
+}
+
 fn is_one_line(text: Str) -> Bool {
-  not unicode.trim(text).is_empty()
+  not looks_blank(text)
     and not text.chars.any(
       c => c is '\0'..='\u{8}' | '\n'..='\u{1f}' | '\u{7f}'..='\u{9f}' | '\u{2028}' | '\u{2029}'
     )
