@@ -159,6 +159,15 @@ test "bad input changes nothing" with scenarios {
   })
 }
 
+test "a second policy or folder doesn't replace the first in silence" with scenarios {
+  with_tool(() => {
+    (option, value) = each(("--policy", "lenient.json"), ("--out", "other"))
+    expect run_command("{strict} {option} {value}")
+      == CommandResult { exit_code: 2, stderr: "notices: {option} was given twice (see --help)\n" }
+    expect outputs() == [none, none, none]
+  })
+}
+
 test "an input is never overwritten" with scenarios {
   with_tool(() => {
     name = each("NOTICES-sdk.txt", "UNRESOLVED.txt")
