@@ -36,8 +36,8 @@
 - A component may have no copyright lines, and links may form cycles.
 - A component that doesn't ship may have any license or none, and `builds_with` may name anything.
 - A component's first problem is the only one that's reported for it.
-- The whole run is refused for an unknown or repeated field or name, a name or copyright line that's
-  blank or isn't one line, or a license that the policy prefers twice or both prefers and forbids.
+- The whole run is refused for an unknown or repeated option, field or name, a name or copyright line
+  that's blank or isn't one line, or a license that the policy prefers twice or both prefers and forbids.
 - It's also refused if a product's name has a slash or a backslash, if two differ only in case, or if
   the output would overwrite an input.
 - Other files in the output folder are left alone, including that of a product which has left the

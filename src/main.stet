@@ -86,7 +86,7 @@ fn main() -> u8 {
     }
   }
 
-  options = cli.read<Options>("notices") catch e { return cli.report(e) }
+  options = cli.read<Options>("notices", reject_repeats: true) catch e { return cli.report(e) }
   outcomes = run(options) catch failure {
     return match failure {
       :bad_input(message) => report_error(2, message)
