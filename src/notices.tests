@@ -1,3 +1,4 @@
+import tasks
 import ./inventory as inventories
 import ./policy as policies
 
@@ -39,4 +40,28 @@ test "every case that blocks a product is reported, with what brings it in" {
     },
     Case { name: "ghost", problem: :not_in_inventory, is_direct: false, used_by: ["plugin"] },
   ]
+}
+
+// An inventory whose products all ship the same 100 components. Each has its own text of MIT.
+fn shared_by(product_count: Int, text_for: fn(Int) -> Text) -> Inventory {
+  var inventory = Inventory { products: Map(), components: Map() }
+  for at in 0..100 {
+    inventory.components["c{at}"] = inventories.Component {
+      license: "MIT",
+      texts: Map.of_pairs([("mit", text_for(at))]),
+    }
+  }
+
+  for at in 0..product_count {
+    inventory.products["p{at}"] = Product { ships: inventory.components.keys() }
+  }
+
+  inventory
+}
+
+test "40 products whose files come to 8 MB are decided in 24 MB" {
+  inventory = shared_by(40, at => "Copyright {at} " + "word ".repeat(400))
+  policy = policies.parse(`{"prefer": ["MIT"]}`)
+  limits = tasks.Limits { memory: 24 << 20 }
+  expect tasks.isolated(limits: limits, () => decide_all(inventory, policy).size) == 40
 }
