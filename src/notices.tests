@@ -1,4 +1,5 @@
 import tasks
+import ./documents
 import ./inventory as inventories
 import ./policy as policies
 
@@ -64,4 +65,18 @@ test "40 products whose files come to 8 MB are decided in 24 MB" {
   policy = policies.parse(`{"prefer": ["MIT"]}`)
   limits = tasks.Limits { memory: 24 << 20 }
   expect tasks.isolated(limits: limits, () => decide_all(inventory, policy).size) == 40
+}
+
+test "a decided product holds little more than its file will, however its texts are worded" {
+  word = each("a ", "condition ")
+  wording_count = each(1, 10, 100)  // The texts of one wording differ in spacing.
+  inventory =
+    shared_by(60, at => "{at % wording_count}{" ".repeat(at + 1)}{word.repeat(2000 / word.size)}")
+  policy = policies.parse(`{"prefer": ["MIT"]}`)
+  :ready(one) = decide(inventory, policy, inventory.products["p0"]) else panic("it was blocked")
+  all_files = 60 * documents.notices_text("p0", one).size
+
+  // The 8 MB are for the credits, and for work on one product at a time.
+  limits = tasks.Limits { memory: 2 * all_files + (8 << 20) }
+  expect tasks.isolated(limits: limits, () => decide_all(inventory, policy).size) == 60
 }
