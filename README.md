@@ -95,4 +95,6 @@ A slow model checks the whole command's files, summary and exit code on random i
 products. It draws expressions with chains, `WITH` and `+`, names that differ only in case, and each
 kind of problem that blocks a product.
 
-An inventory of 50,000 components (56 MB) and four products takes one to two seconds and 280 MB.
+An inventory of 50,000 components (56 MB) and four products takes one to two seconds and 180 MB.
+Every product is decided before any file is written, so a run also needs about as much memory as all
+its files come to. 100 products with 480 MB of files take 580 MB.

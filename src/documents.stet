@@ -42,7 +42,7 @@ pub fn notices_text(product: Str, notices: Notices) -> Text {
       == title
         + introduction
         + notices.credits.flat_map(credit => entry(credit))
-        + text_sections(notices.wordings.texts, names_by_text(notices))
+        + text_sections(notices.texts, names_by_text(notices))
   }
 
   var page = "Third-party notices for {product}\n\n"
@@ -50,7 +50,7 @@ pub fn notices_text(product: Str, notices: Notices) -> Text {
 
   page += introduction
   for credit in notices.credits { add_entry(edit page, credit) }
-  add_sections(edit page, notices.wordings.texts, names_by_text(notices))
+  add_sections(edit page, notices.texts, names_by_text(notices))
   page
 }
 
@@ -94,14 +94,14 @@ fn add_section(edit page: Text, at: Size, names: [Text], text: Str) {
 
 // Returns the names of the licenses that use each text, as the first credit to use each spells it.
 fn names_by_text(notices: Notices) -> List<List<Text>> {
-  claim result.size == notices.wordings.texts.size
+  claim result.size == notices.texts.size
 
   // A heading only names a license that was chosen, and that has this text.
   claim every at, names in result {
     every name in names { is_cited(notices.credits, name, at) }
   }
 
-  var by_key = List.filled(notices.wordings.texts.size, Map<Key, Text>())
+  var by_key = List.filled(notices.texts.size, Map<Key, Text>())
   for credit in notices.credits {
     invariant every at, names in by_key {
       every _, name in names { is_cited(notices.credits, name, at) }

@@ -1,9 +1,7 @@
 import ./credit { Credit, Terms }
-import ./wordings { Wordings }
 
 test "a notices file lists the components, and then each text once" {
-  var wordings = Wordings.new()
-  for text in ["  Use it.\n", "Keep\nthis."] { _ = wordings.add(text) }
+  texts: List<Text> = ["  Use it.\n", "Keep\nthis."]
   credits = [
     Credit {
       name: "net",
@@ -24,7 +22,7 @@ test "a notices file lists the components, and then each text once" {
       terms: [Terms { key: "mit", name: "mit", text_at: 0 }],
     },
   ]
-  expect notices_text("app", Notices { credits, wordings }) == """
+  expect notices_text("app", Notices { credits, texts }) == """
     Third-party notices for app
 
     It includes the components below. The texts of their licenses follow the list.
@@ -59,7 +57,7 @@ test "a notices file lists the components, and then each text once" {
 }
 
 test "a product with nothing borrowed says so" {
-  expect notices_text("app", Notices { credits: [], wordings: Wordings.new() })
+  expect notices_text("app", Notices { credits: [], texts: [] })
     == "Third-party notices for app\n\nIt includes no third-party components.\n"
 }
 

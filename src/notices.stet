@@ -2,11 +2,12 @@
 import ./credit { Credit, Problem, has_acceptable_choice, is_in_order }
 import ./inventory { Inventory, Line, Product, ProductName }
 import ./policy { Policy }
-import ./wordings { Wordings }
+import ./wordings { Wordings, same_words }
 
 pub type Outcome = ready(Notices) | blocked(List<Case>)
 
-pub data Notices { credits: List<Credit>, wordings: Wordings }
+// Every product's notices are held until the run ends, so they have only what's printed.
+pub data Notices { credits: List<Credit>, texts: List<Text> }
 
 // A shipped component that can't be credited. `used_by` has the shipped components that bring it
 // along, and `is_direct` says whether the product itself names it.
@@ -42,8 +43,7 @@ pub fn decide(inventory: Inventory, policy: Policy, product: Product) -> Outcome
 
   claim if result is :ready(notices) {
     every each in notices.credits {
-      inventory.shipped(product).has(each.name)
-        and each.is_right(inventory, policy, notices.wordings.texts)
+      inventory.shipped(product).has(each.name) and each.is_right(inventory, policy, notices.texts)
     }
   }
 
@@ -58,8 +58,15 @@ pub fn decide(inventory: Inventory, policy: Policy, product: Product) -> Outcome
 
   // There's no text but those of the chosen licenses.
   claim if result is :ready(notices) {
-    every at in 0..notices.wordings.texts.size {
+    every at in 0..notices.texts.size {
       any each in notices.credits { each.uses_text(at) }
+    }
+  }
+
+  // No two texts differ only in spacing.
+  claim if result is :ready(notices) {
+    every i in 0..notices.texts.size {
+      every j in 0..i { not same_words(notices.texts[i], notices.texts[j]) }
     }
   }
 
@@ -125,7 +132,11 @@ pub fn decide(inventory: Inventory, policy: Policy, product: Product) -> Outcome
     credits.push(found)
   }
 
-  if cases.is_empty() { :ready(Notices { credits, wordings }) } else { :blocked(cases) }
+  if cases.is_empty() {
+    :ready(Notices { credits, texts: wordings.texts })
+  } else {
+    :blocked(cases)
+  }
 }
 
 // Returns, for each component, which of these bring it along.

@@ -23,7 +23,7 @@ test "each shipped component is credited once, in order of name, and texts are s
   expect notices.credits.map(each => (each.name, each.terms[0].text_at))
     == [("net", 0), ("ui", 0), ("Zip", 1)]
   expect notices.credits[1].copyrights == ["(c) Ann", "(c) Bo"]
-  expect notices.wordings.texts == ["Use\nit.", "Use it well."]
+  expect notices.texts == ["Use\nit.", "Use it well."]
 }
 
 test "a product with nothing borrowed isn't blocked" {
