@@ -57,6 +57,8 @@ test "a product's name has to make a file's name of its own" {
   expect mistake_in(products: each(`"": {}`, `"a\\b": {}`, `"a\u0000": {}`)) is not none
   expect mistake_in(products: `"App": {}, "app": {}`)
     == `the products "App" and "app" could share a file`
+  expect mistake_in(products: `"Café": {}, ` + each(`"CAFÉ": {}`, `"Cafe\u0301": {}`)) is some(said)
+    and said.ends_with("could share a file")
 }
 
 test "a component that's unclear is refused" {

@@ -22,6 +22,11 @@ test "operators are whole words, in any case" {
     == "(GPL-2.0-or-later OR LGPL-2.1+)"
 }
 
+test "a company's own license can be named as SPDX names it" {
+  name = "DocumentRef-spdx-tool-1.2:LicenseRef-House_Style"
+  expect parse_license(name)?.name == name
+}
+
 test "a license with an exception is one license" {
   expect parse_offer("GPL-2.0  with Classpath OR MIT").names().keys()
     == ["gpl-2.0 with classpath", "mit"]

@@ -178,6 +178,19 @@ test "an input is never overwritten" with scenarios {
   })
 }
 
+test "the policy is never overwritten either, whatever fails" with scenarios {
+  with_tool(() => {
+    policy = `{"prefer": ["MIT"]}`
+    path = "out/" + each("NOTICES-app.txt", "NOTICES-sdk.txt", "UNRESOLVED.txt")
+    write_file(path, policy)
+    command = "in.json --policy {path} --out out"
+    expect run_command(command)
+      == CommandResult { exit_code: 2, stderr: "notices: {path}: the output would overwrite it\n" }
+    simulate(() => { _ = run_command(command) })
+    expect read_file(path) == policy
+  })
+}
+
 test "output that can't be written has its own exit code" with scenarios {
   with_tool(() => {
     write_file("out", "a file")

@@ -9,7 +9,7 @@ import ./policy as policies
 // These are different components, in the order that they're credited.
 const part_names: List<Text> = ["ant", "Bee", "bee", "CAT", "Cat", "cat"]
 const part_count = part_names.size
-const product_names: List<Text> = ["sdk", "app", "cli"]
+const product_names: List<Text> = ["sdk", "App", "cli"]
 
 // These are five different licenses, though they look like each other and like the operators.
 const licenses: List<Text> = ["Orb", "Orb+", "Orb WITH Andy", "Andy", "With-or-later"]

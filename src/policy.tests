@@ -38,9 +38,17 @@ test "a license counts even inside 990 levels of parentheses" {
   expect chosen("{opening}X{closing}") is none
 }
 
+test "every license in the policy's lists is read" (prefer_count: u8, forbid_count: u8) {
+  prefer = List.filled_by(prefer_count, at => "good{at}")
+  forbid = List.filled_by(forbid_count, at => "bad{at}")
+  policy = parse(json.encode(PolicyFile { prefer, forbid }))
+  expect policy.ranks.keys() == prefer and policy.forbidden == Set.of(forbid)
+}
+
 test "a policy that's unclear is refused" {
   (source, message) = each(
     (`{"prefer": ["MIT"], "forbid": ["mit"]}`, "MIT is both preferred and forbidden"),
+    (`{"prefer": ["A", "Y"], "forbid": ["X", "Y", "Z"]}`, "Y is both preferred and forbidden"),
     (`{"prefer": ["MIT", "Zlib", "mit"]}`, "mit is preferred twice"),
     (`{"prefer": ["X"], "forbid": ["X"], "forbid": []}`, "forbid: line 1: appears twice"),
     (`{"prefer": [], "forbid": ["A OR B"]}`, `"A OR B" isn't the name of one license`),
