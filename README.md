@@ -54,8 +54,9 @@ a shipped component that:
 | 3 | The output couldn't be written. Don't release from that folder. |
 
 ## What's proved, and what's tested
-The proofs start from the inventory, the policy and the license expressions as they were parsed, and
-stop at the calls that save and remove files. They don't rule out a crash.
+The proofs start from the inventory's JSON as it was decoded, and from the license texts, the policy
+and the license expressions as they were parsed. They stop at the calls that save and remove files,
+and don't rule out a crash.
 
 Proved of the credits that are worked out for a product:
 - They cover all that the product's `ships` links lead to, and nothing else. Each component is there
@@ -76,6 +77,7 @@ Proved of the output:
 - A notices file is only saved for a product that isn't blocked, and holds that product's own credits.
 - Every blocked product's earlier file is removed before anything is saved. No other file is removed,
   apart from `UNRESOLVED.txt`. Once that's gone, even a run that fails tries to remove them all.
+- The old `UNRESOLVED.txt` is removed before anything is saved, and nothing is saved after the new one.
 - A run that gets as far as its inputs exits with 0 just when no product is blocked and every file
   was saved.
 

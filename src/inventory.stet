@@ -42,7 +42,21 @@ fn is_one_line(text: Str) -> Bool {
     )
 }
 
+spec fn Component.is_as_given(self, given: Component) -> Bool {
+  @license == given.license and @copyrights == given.copyrights and @ships == given.ships
+}
+
 pub fn parse(source: [u8]) -> Inventory {
+  // No product, component, link, license or copyright line of the JSON is lost or changed.
+  claim if succeeds {
+    mistake.decode<Inventory>(source) returns given
+      and identical(result.products, given.products)
+      and result.components.keys() == given.components.keys()
+      and every name, component in result.components {
+        given.components.get(name) is some(original) and component.is_as_given(original)
+      }
+  }
+
   var inventory = mistake.decode<Inventory>(source)
   check_file_names(inventory.products.keys())
   inventory.texts = by_key(inventory.texts, "texts")

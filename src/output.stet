@@ -39,8 +39,11 @@ pub fn write(path: Path, outcomes: Map<ProductName, Outcome>) {
     }
   }
 
-  // Every blocked product loses its earlier file, before anything is saved.
+  // The old list is gone before any file is saved, and nothing is saved after the new one.
   claim if succeeds { was_saved(list_name) }
+  claim before io.Folder.save(_, _, _, _, _) { was_removed(list_name) and not was_saved(list_name) }
+
+  // Every blocked product loses its earlier file, before anything is saved.
   claim before io.Folder.save(_, name, _, _, _) {
     every product, outcome in outcomes {
       outcome is :ready(_) or (was_removed(notices_name(product)) and name != notices_name(product))
