@@ -52,6 +52,8 @@ a shipped component that:
 | 1 | Some product is blocked. The others have their files. |
 | 2 | An option or an input file is wrong. Nothing was changed. |
 | 3 | The output couldn't be written. Don't release from that folder. |
+| 101 | The summary couldn't be printed, or the program crashed. |
+| 141 | The summary went to a closed pipe, whether or not a product is blocked. |
 
 ## What's proved, and what's tested
 The proofs start from the inventory's JSON as it was decoded, and from the license texts, the policy
@@ -68,7 +70,8 @@ Proved of the credits that are worked out for a product:
   One with no entry or no readable license has no acceptable choice. Nothing else blocks a product,
   so a license that isn't chosen needs no text.
 - Each chosen license points to a text that has the same words, in the same order, as the one that
-  was given. There's no other text, and no two differ only in spacing.
+  was given. There's no other text, and no two differ only in spaces, tabs, line breaks and form
+  feeds.
 
 Proved of the output:
 - After its opening lines, a notices file has one entry for each credit, with its name, its copyright
@@ -78,8 +81,8 @@ Proved of the output:
 - Every blocked product's earlier file is removed before anything is saved. No other file is removed,
   apart from `UNRESOLVED.txt`. Once that's gone, even a run that fails tries to remove them all.
 - The old `UNRESOLVED.txt` is removed before anything is saved, and nothing is saved after the new one.
-- A run that gets as far as its inputs exits with 0 just when no product is blocked and every file
-  was saved.
+- A run that gets as far as its inputs, and can print its summary, exits with 0 just when no product
+  is blocked and every file was saved.
 
 The rest is only tested:
 - **Reading the options, the JSON and the license names in it.** That a name or a copyright line is
@@ -91,6 +94,7 @@ The rest is only tested:
 - What counts as blank, which is tried for every character. A blank text is a missing one.
 - The order of credits and licenses, and that a text's heading leaves no license out.
 - The files' names and folder, the printed summary, and which of the exit codes 1, 2 and 3 is given.
+- That no input is overwritten.
 - What's left after a crash, a disk fault or two runs at once.
 
 A slow model checks the whole command's files, summary and exit code on random inventories of three

@@ -79,7 +79,8 @@ fn report_error(exit_code: u8, message: Str) -> u8 {
 }
 
 fn main() -> u8 {
-  // A run exits with 0 just when all the output was written and no product is blocked.
+  // This returns 0 just when all the output was written and no product is blocked. If the summary
+  // is lost, the runtime exits with a code of its own in place of 0.
   claim if run called {
     (result == 0) == any run returned written {
       every _, outcome in written { outcome is :ready(_) }

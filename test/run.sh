@@ -35,6 +35,12 @@ expect_exit 0 "$PROGRAM" inventory.json --policy policy.json --out release/notic
 expect_text release/notices/NOTICES-app.txt '© Ann'
 expect_text release/notices/NOTICES-sdk.txt 'Share it.'
 
+# A summary that's lost isn't a success, but the files are written first.
+if [ -c /dev/full ]; then
+  expect_exit 101 sh -c '"$PROGRAM" inventory.json --policy policy.json --out quiet > /dev/full'
+  diff -r release/notices quiet
+fi
+
 echo '{"prefer": ["MIT"], "forbid": ["GPL"]}' > policy.json
 expect_exit 1 "$PROGRAM" inventory.json --policy policy.json --out release/notices
 expect_text release/notices/UNRESOLVED.txt 'Forbidden: GPL.'
