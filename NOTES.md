@@ -10,6 +10,18 @@
   printed. Printing a text twice is harmless, and leaving one out isn't.
 - **What if the best choice has no license text?** The product is blocked. The program doesn't move on
   to a less preferred license, because a gap in the data shouldn't change a legal choice.
+- **Should a product that's renamed or dropped lose its old file?** It keeps it, since several
+  inventories may share a folder. So if `SDK` becomes `sdk` and is then blocked, `NOTICES-SDK.txt`
+  stays, on a disk that tells case apart. The alternative is to remove every other `NOTICES-*.txt`.
+- **Is a no-break space spacing?** It's taken to be part of a word, as are other Unicode spaces and
+  the vertical tab. So a license that was copied from a web page may be printed a second time.
+- **Should a component with no copyright lines block its product?** It doesn't, since some have none.
+  So a forgotten `copyrights` field goes unnoticed. The alternative is to require it, even if empty.
+- **Are `zlib`, `Zlib` and `zlib ` one component?** They're three, each with its own entry and credit.
+  The alternative is to refuse names that are so alike, as is done for products.
+- **Should a malformed entry stop the run if it doesn't ship?** It does, as when a build tool has a
+  copyright of two lines, or `"license": null`. The alternative is to check only what ships.
+- **Does forbidding `A` also forbid `A+` and `A WITH B`?** It doesn't, so `prefer` can allow those.
 
 ## Rules that must always hold
 1. Every component that ships in a product is credited in its file exactly once, with all its
@@ -26,7 +38,7 @@
 - `A WITH B` is one license, and so is `A+`. The policy has to list each by itself, and what it says of
   `A` doesn't apply to them.
 - A license expression with about 1,000 levels of parentheses, or more, counts as unreadable.
-- Spacing means spaces, tabs, line breaks and form feeds. A no-break space is part of a word.
+- Spacing means spaces, tabs, line breaks and form feeds.
 - Merged texts are printed as the first credit that uses them has them, even under different license
   names.
 - Blank means nothing but spaces, control characters and invisible ones, such as a byte-order mark. A
@@ -40,8 +52,8 @@
   that's blank or isn't one line, or a license that the policy prefers twice or both prefers and forbids.
 - It's also refused if a product's name has a slash or a backslash, if two differ only in case, or if
   the output would overwrite an input.
-- Other files in the output folder are left alone, including that of a product which has left the
-  inventory.
+- Other files in the output folder are left alone. A run that's killed may leave a hidden draft there,
+  which stays until that file is next saved.
 - Each file is replaced whole. `UNRESOLVED.txt` is removed first and saved last, so a folder without
   it holds an unfinished run. Runs that share a folder take turns.
 - A file that can't be removed or saved doesn't stop other blocked products from losing theirs. But a
