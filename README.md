@@ -79,7 +79,8 @@ Proved of the output:
   number, and nothing else. A text's heading names only licenses that use it.
 - A notices file is only saved for a product that isn't blocked, and holds that product's own credits.
 - Every blocked product's earlier file is removed before anything is saved. No other file is removed,
-  apart from `UNRESOLVED.txt`. Once that's gone, even a run that fails tries to remove them all.
+  apart from `UNRESOLVED.txt`. If removing that succeeds, even a run that then fails tries to remove
+  every blocked product's file.
 - The old `UNRESOLVED.txt` is removed before anything is saved, and nothing is saved after the new one.
 - A run that gets as far as its inputs, and can print its summary, exits with 0 just when no product
   is blocked and every file was saved.

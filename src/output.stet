@@ -50,7 +50,7 @@ pub fn write(path: Path, outcomes: Map<ProductName, Outcome>) {
     }
   }
 
-  // Even a run that fails, once it has changed the folder, tries to remove every one of those.
+  // If removing the list succeeds, even a run that then fails tries to remove every one of those.
   claim not was_removed(list_name) or every product, outcome in outcomes {
     outcome is :ready(_) or tried_to_remove(notices_name(product))
   }
