@@ -1,27 +1,9 @@
 # Notes
 
 ## Open questions about the spec
-- **Is a license acceptable if the policy doesn't mention it?** It's taken not to be, since nobody has
-  approved it. So a typing mistake in the policy blocks a product, and never lets a license through.
-- **Which choice is best when choices have several licenses, as in `(A AND B) OR C`?** The one that
-  does without the least preferred license, then without the next least preferred, and so on. So two
-  well-liked licenses beat one that's liked less than either.
-- **Do "a b" and "ab" differ only in spacing?** They're taken to differ in their words, and both are
-  printed. Printing a text twice is harmless, and leaving one out isn't.
-- **What if the best choice has no license text?** The product is blocked. The program doesn't move on
-  to a less preferred license, because a gap in the data shouldn't change a legal choice.
 - **Should a product that's renamed or dropped lose its old file?** It keeps it, since several
   inventories may share a folder. So if `SDK` becomes `sdk` and is then blocked, `NOTICES-SDK.txt`
   stays, on a disk that tells case apart. The alternative is to remove every other `NOTICES-*.txt`.
-- **Is a no-break space spacing?** It's taken to be part of a word, as are other Unicode spaces and
-  the vertical tab. So a license that was copied from a web page may be printed a second time.
-- **Should a component with no copyright lines block its product?** It doesn't, since some have none.
-  So a forgotten `copyrights` field goes unnoticed. The alternative is to require it, even if empty.
-- **Are `zlib`, `Zlib` and `zlib ` one component?** They're three, each with its own entry and credit.
-  The alternative is to refuse names that are so alike, as is done for products.
-- **Should a malformed entry stop the run if it doesn't ship?** It does, as when a build tool has a
-  copyright of two lines, or `"license": null`. The alternative is to check only what ships.
-- **Does forbidding `A` also forbid `A+` and `A WITH B`?** It doesn't, so `prefer` can allow those.
 
 ## Rules that must always hold
 1. Every component that ships in a product is credited in its file exactly once, with all its
@@ -34,11 +16,17 @@
 6. Two license texts are printed as one only when they differ in nothing but spacing.
 
 ## Other rules
-- License names and operators ignore case. Component names are matched exactly.
+- A license that the policy doesn't list isn't acceptable.
+- The best choice does without the least preferred license, then without the next least preferred,
+  and so on. So two well-liked licenses beat one that's liked less than either.
+- A chosen license with no text blocks the product. A less preferred one isn't tried in its place.
+- License names and operators ignore case. Component names are matched exactly, so `zlib`, `Zlib` and
+  `zlib ` are three components.
 - `A WITH B` is one license, and so is `A+`. The policy has to list each by itself, and what it says of
-  `A` doesn't apply to them.
+  `A` doesn't apply to them. So forbidding `A` forbids neither.
 - A license expression with about 1,000 levels of parentheses, or more, counts as unreadable.
-- Spacing means spaces, tabs, line breaks and form feeds.
+- Spacing means spaces, tabs, line breaks and form feeds. A no-break space isn't spacing, and nor is
+  another Unicode space or a vertical tab. "a b" differs from "ab" in its words.
 - Merged texts are printed as the first credit that uses them has them, even under different license
   names.
 - Blank means nothing but spaces, control characters and invisible ones, such as a byte-order mark. A
@@ -47,6 +35,7 @@
 - A license that an expression names twice is listed once, in its first place and its last spelling.
 - A component may have no copyright lines, and links may form cycles.
 - A component that doesn't ship may have any license or none, and `builds_with` may name anything.
+  But a malformed entry, as with `"license": null`, stops the run whether or not it ships.
 - A component's first problem is the only one that's reported for it.
 - The whole run is refused for an unknown or repeated option, field or name, a name or copyright line
   that's blank or isn't one line, or a license that the policy prefers twice or both prefers and forbids.
