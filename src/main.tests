@@ -1,4 +1,5 @@
 // These tests run the real main on a simulated machine.
+import io
 import random
 import server/scenarios { CommandResult, check_concurrent, read_file, run_command, write_file }
 import ./model
@@ -222,5 +223,117 @@ test "whatever fails, each file is whole, and a folder with a list holds one fin
     for at in 0..2 { expect now[at] == before[at] or now[at] == after[at] }
 
     expect run_command(strict).exit_code == 1 and outputs() == after
+  })
+}
+
+// Returns an inventory of these products, in which `packer` has a license that's forbidden.
+fn inventory_of(products: Str) -> Text {
+  `{"products": {` + products + `
+    }, "texts": {"MIT": "Permission is granted."}, "components": {
+      "zip": {"license": "MIT", "copyrights": ["Copyright 2020 Ann Lee"]},
+      "font": {"license": "MIT", "copyrights": ["Copyright 2021 Bo Chen"]},
+      "packer": {"license": "GPL"}
+    }}
+    `
+}
+
+fn old_notices(product: Str) -> Text {
+  "Third-party notices for {product}\n\nIt includes no third-party components.\n"
+}
+
+test "a renamed product loses its old file, which is said once" with scenarios {
+  with_tool(() => {
+    write_file("in.json", inventory_of(`"studio": {"ships": ["zip", "font"]}`))
+    write_file("out/NOTICES-desktop.txt", old_notices("desktop"))
+    credited = "studio: credited 2 components in NOTICES-studio.txt\n"
+    expect run_command(strict) == CommandResult {
+      stdout: credited + "desktop: not in the inventory, removed NOTICES-desktop.txt\n",
+    }
+
+    expect io.list_names("out") == ["NOTICES-studio.txt", "UNRESOLVED.txt"]
+    expect read_file("out/UNRESOLVED.txt") == ""
+    expect run_command(strict) == CommandResult { stdout: credited }
+  })
+}
+
+test "a blocked product keeps no file under its old spelling, on any disk" with scenarios {
+  ignores_case = each(false, true)
+  with_tool(() => {
+    scenarios.main_host().edit_disk(disk => { disk.ignores_case = ignores_case })
+    write_file("in.json", inventory_of(`"sdk": {"ships": ["zip", "packer"]}`))
+    write_file("out/NOTICES-SDK.txt", old_notices("SDK"))
+    expect run_command(strict) == CommandResult {
+      exit_code: 1,
+      stdout: """
+        sdk: BLOCKED by 1 component, see UNRESOLVED.txt
+        SDK: not in the inventory, removed NOTICES-SDK.txt
+
+        """,
+    }
+
+    expect io.list_names("out") == ["UNRESOLVED.txt"]
+  })
+}
+
+test "a file that only looks like a leftover is untouched and unmentioned" with scenarios {
+  others: List<(Text, Text)> = [
+    ("NOTICES-fonts.txt", "Our fonts were bought outright.\n"),
+    ("NOTICES-studio-1.0.txt", old_notices("studio")),
+    ("NOTICES-old.txt", old_notices("older")),
+    ("NOTICES-Kiosk.txt", old_notices("kiosk")),
+    ("NOTICES-empty.txt", ""),
+    ("NOTICES-desktop.txt.bak", old_notices("desktop")),
+    ("archive/NOTICES-desktop.txt", old_notices("desktop")),
+    ("NOTICES-dir.txt/keep", old_notices("dir")),
+  ]
+  with_tool(() => {
+    write_file("in.json", inventory_of(`"studio": {"ships": ["zip"]}`))
+    for (name, contents) in others { write_file("out/{name}", contents) }
+    expect run_command(strict)
+      == CommandResult { stdout: "studio: credited 1 component in NOTICES-studio.txt\n" }
+    for (name, contents) in others { expect read_file("out/{name}") == contents }
+  })
+}
+
+test "leftovers are listed after the products, in byte order of their products' names"
+    with scenarios {
+  with_tool(() => {
+    write_file(
+      "in.json",
+      inventory_of(`"studio": {"ships": ["zip"]}, "cli": {"ships": ["packer"]}`),
+    )
+    write_file("out/NOTICES-app lite.txt", old_notices("app lite").replace("\n", "\r\n"))
+    write_file("out/NOTICES-app.txt", old_notices("app"))
+    write_file("out/NOTICES-Zoo.txt", "Third-party notices for Zoo\n")
+    expect run_command(strict) == CommandResult {
+      exit_code: 1,
+      stdout: """
+        studio: credited 1 component in NOTICES-studio.txt
+        cli: BLOCKED by 1 component, see UNRESOLVED.txt
+        Zoo: not in the inventory, removed NOTICES-Zoo.txt
+        app: not in the inventory, removed NOTICES-app.txt
+        app lite: not in the inventory, removed NOTICES-app lite.txt
+
+        """,
+    }
+
+    expect io.list_names("out") == ["NOTICES-studio.txt", "UNRESOLVED.txt"]
+  })
+}
+
+test "a refused run removes no leftover, but one with no products does" with scenarios {
+  with_tool(() => {
+    write_file("in.json", inventory_of(""))
+    write_file("bad.json", `{"prefer": ["MIT"], "forbid": ["MIT"]}`)
+    write_file("out/NOTICES-desktop.txt", old_notices("desktop"))
+    expect run_command("in.json --policy bad.json --out out") == CommandResult {
+      exit_code: 2,
+      stderr: "notices: bad.json: MIT is both preferred and forbidden\n",
+    }
+
+    expect read_file("out/NOTICES-desktop.txt") == old_notices("desktop")
+    expect run_command(strict)
+      == CommandResult { stdout: "desktop: not in the inventory, removed NOTICES-desktop.txt\n" }
+    expect io.list_names("out") == ["UNRESOLVED.txt"]
   })
 }
