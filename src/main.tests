@@ -143,6 +143,33 @@ test "each run leaves the model's files, whatever the earlier runs left" (seed: 
   )
 }
 
+fn files_in_folder() -> Map<Text, Text> {
+  Map.of(io.list_names("out"), name => (copy name, io.read_text("out/{name}")))
+}
+
+test "the whole folder is the model's, as products come and go among other files" (seed: u32)
+    with scenarios {
+  var rng = random.new(seed)
+  with_tool(
+    () => for _ in 0..4 {
+      for _ in 0..6 {
+        (name, contents) = model.random_stray_file(edit rng)
+        write_file("out/{name}", contents)
+      }
+
+      var world = model.random_world(edit rng)
+      world.rename_products(edit rng)
+      expected = world.expected_run(files_in_folder())
+      write_file("in.json", world.inventory_json())
+      write_file("strict.json", world.policy_json())
+      expect run_command(strict)
+        == CommandResult { exit_code: expected.exit_code, stdout: expected.summary }
+      for name, contents in expected.files { expect read_file("out/{name}") == contents }
+      expect io.list_names("out").all(name => expected.files.has(name))
+    }
+  )
+}
+
 test "bad input changes nothing" with scenarios {
   with_tool(() => {
     expect run_command(lenient).exit_code == 0
@@ -335,5 +362,34 @@ test "a refused run removes no leftover, but one with no products does" with sce
     expect run_command(strict)
       == CommandResult { stdout: "desktop: not in the inventory, removed NOTICES-desktop.txt\n" }
     expect io.list_names("out") == ["UNRESOLVED.txt"]
+  })
+}
+
+test "whatever fails, only stale files go, and a finished run leaves none" with scenarios {
+  with_tool(() => {
+    _ = run_command(lenient)
+    for product in ["a", "z"] {
+      write_file("out/NOTICES-{product}.txt", old_notices(product))
+    }
+
+    write_file("out/NOTICES-mine.txt", "mine\n")
+    before = files_in_folder()
+
+    var exit_code = 0
+    simulate(() => { exit_code = run_command(strict).exit_code })
+    now = files_in_folder()
+    expect now.get("NOTICES-mine.txt") == "mine\n" and now.has("NOTICES-app.txt")
+    if exit_code <= 1 or (now.has("UNRESOLVED.txt") and now != before) {
+      expect now.keys() == ["NOTICES-app.txt", "NOTICES-mine.txt", "UNRESOLVED.txt"]
+    }
+  })
+}
+
+test "two inventories that share a folder at once act as if one ran after the other"
+    with scenarios {
+  with_tool(() => {
+    write_file("studio.json", inventory_of(`"studio": {"ships": ["zip"]}`))
+    write_file("out/NOTICES-desktop.txt", old_notices("desktop"))
+    check_concurrent(strict, "studio.json --policy strict.json --out out")
   })
 }

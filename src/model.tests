@@ -9,7 +9,11 @@ import ./policy as policies
 // These are different components, in the order that they're credited.
 const part_names: List<Text> = ["ant", "Bee", "bee", "CAT", "Cat", "cat"]
 const part_count = part_names.size
-const product_names: List<Text> = ["sdk", "App", "cli"]
+
+// What a product may be called from run to run. Their files' names don't sort as they do.
+const spellings: List<Text> = [
+  "sdk", "App", "cli", "sdk 2", "sdk-2", "sdk.txt", "NOTICES-sdk", "cli ", "é", "a\tb",
+]
 
 // These are five different licenses, though they look like each other and like the operators.
 const licenses: List<Text> = ["Orb", "Orb+", "Orb WITH Andy", "Andy", "With-or-later"]
@@ -40,6 +44,7 @@ data Part {
 }
 
 pub type World {
+  product_names: List<Text>,
   products: List<List<Int>>,  // The parts that each one ships directly.
   parts: List<Part>,
   prefer: List<Int>,
@@ -149,7 +154,7 @@ fn World.expected_cases(self, product: Int) -> Text? {
   }
 
   if cases.is_empty() { return none }
-  "{product_names[product]} is blocked by {components(cases.size)}\n{cases.join("")}"
+  "{@product_names[product]} is blocked by {components(cases.size)}\n{cases.join("")}"
 }
 
 fn components(count: Int) -> Text {
@@ -158,7 +163,7 @@ fn components(count: Int) -> Text {
 
 // Only for a product that isn't blocked.
 fn World.expected_file(self, product: Int) -> Text {
-  var file = "Third-party notices for {product_names[product]}\n\n"
+  var file = "Third-party notices for {@product_names[product]}\n\n"
   if @products[product].is_empty() { return file + "It includes no third-party components.\n" }
   file += "It includes the components below. The texts of their licenses follow the list.\n"
   var printed = List<(Size, List<Text>)>()
@@ -188,9 +193,18 @@ fn World.expected_file(self, product: Int) -> Text {
 // What the command prints, and what each file holds afterward, or none if it mustn't be there.
 pub data Expected { exit_code: u8, summary: Text, files: Map<Text, Text?> }
 
-pub fn World.expected_run(self) -> Expected {
+// Returns X, if the file is a leftover of a product named X.
+fn World.leftover_of(self, file: Str, contents: Str) -> Text? {
+  if not contents.contains("\n") { return none }
+  name = try contents.lines()[0].strip_prefix("Third-party notices for ")
+  if file == "NOTICES-{name}.txt" and not @product_names.has(name) { name } else { none }
+}
+
+// `before` has the files that are in the folder when the run starts.
+pub fn World.expected_run(self, before: Map<Text, Text> = Map()) -> Expected {
   var summary = "", files = Map<Text, Text?>(), sections = List<Text>()
-  for product, name in product_names {
+  for file, contents in before { files[file] = contents }
+  for product, name in @product_names {
     file = "NOTICES-{name}.txt"
     if @expected_cases(product) is some(section) {
       count = @shipped(product).count(at => @problem(@parts[at]) is not none)
@@ -201,6 +215,11 @@ pub fn World.expected_run(self) -> Expected {
       summary += "{name}: credited {components(@shipped(product).size)} in {file}\n"
       files[file] = @expected_file(product)
     }
+  }
+
+  for name in before.filter_map((file, contents) => @leftover_of(file, contents)).sorted() {
+    summary += "{name}: not in the inventory, removed NOTICES-{name}.txt\n"
+    files["NOTICES-{name}.txt"] = none
   }
 
   files["UNRESOLVED.txt"] = sections.join("\n")
@@ -227,8 +246,8 @@ fn Part.to_json(self, at: Int) -> Text? {
 
 pub fn World.inventory_json(self) -> Text {
   products = List.filled_by(
-    product_names.size,
-    at => "\"{product_names[at]}\": \{\"ships\": {links_json(@products[at])}}",
+    @product_names.size,
+    at => "{json.encode(@product_names[at])}: \{\"ships\": {links_json(@products[at])}}",
   )
   parts = List.filled_by(part_count, at => at).filter_map(at => @parts[at].to_json(at)).join(",")
   standard =
@@ -331,12 +350,46 @@ pub fn random_world(edit rng: random.Rng) -> World {
   }
 
   World {
+    product_names: ["sdk", "App", "cli"],
     products: [random_parts(edit rng) + [0], random_parts(edit rng), random_parts(edit rng)],
     parts: List.filled_by(part_count, _ => random_part(edit rng)),
     prefer: order[..preferred],
     forbid: order[preferred..].first_items(1),
     standard_texts,
   }
+}
+
+fn random_of(edit rng: random.Rng, choices: [Text]) -> Text { choices[rng.below(choices.size)] }
+
+// Gives the products new names, and may drop some or all of them.
+pub fn World.rename_products(edit self, edit rng: random.Rng) {
+  var names = copy spellings
+  rng.shuffle(edit names)
+  @products.truncate(rng.below(@products.size + 1))
+  @product_names = names[..@products.size].map(name => random_case(edit rng, name))
+}
+
+// Returns the name and the contents of a notices file, in which any part may be a little off.
+pub fn random_stray_file(edit rng: random.Rng) -> (Text, Text) {
+  product = random_of(edit rng, spellings + ["", "a\\b", "a\r", "a\nb"])
+  parts: List<(Text, List<Text>)> = [
+    ("NOTICES-", ["notices-", "NOTICES", "old-NOTICES-"]),
+    (".txt", [".TXT", ".txt.bak", "-1.txt", ""]),
+    (
+      "Third-party notices for ",
+      ["\u{feff}Third-party notices for ", "\nThird-party notices for "],
+    ),
+    (product, [product.upper_ascii(), product + " ", product + "2", "other"]),
+    (random_of(edit rng, ["\n", "\r\n"]), ["", "\r", "\r\r\n"]),
+    ("", ["\nIt includes no third-party components.\n", "\0"]),
+  ]
+  drawn = parts.map(((right, wrong)) => if rng.below(5) == 0 {
+    random_of(edit rng, wrong)
+  } else {
+    right
+  })
+
+  (drawn[0] + product + drawn[1], drawn[2..].join(""))
 }
 
 test "a product's file, or what blocks it, matches the model" {
