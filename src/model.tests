@@ -12,7 +12,7 @@ const part_count = part_names.size
 
 // What a product may be called from run to run. Their files' names don't sort as they do.
 const spellings: List<Text> = [
-  "sdk", "App", "cli", "sdk 2", "sdk-2", "sdk.txt", "NOTICES-sdk", "cli ", "é", "a\tb",
+  "sdk", "App", "cli", "sdk 2", "sdk-2", "sdk.txt", "NOTICES-sdk", "web ", "é", "a\tb",
 ]
 
 // These are five different licenses, though they look like each other and like the operators.
@@ -195,8 +195,8 @@ pub data Expected { exit_code: u8, summary: Text, files: Map<Text, Text?> }
 
 // Returns X, if the file is a leftover of a product named X.
 fn World.leftover_of(self, file: Str, contents: Str) -> Text? {
-  if not contents.contains("\n") { return none }
-  name = try contents.lines()[0].strip_prefix("Third-party notices for ")
+  rest = try contents.strip_prefix("Third-party notices for ")
+  (name, some(_)) = rest.replace("\r\n", "\n").cut('\n') else return none
   if file == "NOTICES-{name}.txt" and not @product_names.has(name) { name } else { none }
 }
 
