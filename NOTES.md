@@ -1,9 +1,7 @@
 # Notes
 
 ## Open questions about the spec
-- **Should a product that's renamed or dropped lose its old file?** It keeps it, since several
-  inventories may share a folder. So if `SDK` becomes `sdk` and is then blocked, `NOTICES-SDK.txt`
-  stays, on a disk that tells case apart. The alternative is to remove every other `NOTICES-*.txt`.
+None.
 
 ## Rules that must always hold
 1. Every component that ships in a product is credited in its file exactly once, with all its
@@ -14,6 +12,9 @@
 5. A product that ships a component with no acceptable choice gets no file, and doesn't keep one from
    an earlier run. The case is on the list of unresolved cases.
 6. Two license texts are printed as one only when they differ in nothing but spacing.
+7. After a run that exits with 0 or 1, the folder has no leftover, and no file for a blocked product.
+   README.md says what a leftover is.
+8. No file is removed but a leftover, a blocked product's file and the old `UNRESOLVED.txt`.
 
 ## Other rules
 - A license that the policy doesn't list isn't acceptable.
@@ -39,13 +40,16 @@
 - A component's first problem is the only one that's reported for it.
 - The whole run is refused for an unknown or repeated option, field or name, a name or copyright line
   that's blank or isn't one line, or a license that the policy prefers twice or both prefers and forbids.
-- It's also refused if a product's name has a slash or a backslash, if two differ only in case, or if
-  the output would overwrite an input.
-- Other files in the output folder are left alone. A run that's killed may leave a hidden draft there,
-  which stays until that file is next saved.
+- It's also refused if a product's name has a slash or a backslash, if two differ only in case or in
+  spaces at either end, or if the output would overwrite an input.
+- A leftover's X needn't be a name that a product could have. It may be empty, say.
+- A run that's killed may leave a hidden draft in the folder, which stays until that file is next saved.
 - Each file is replaced whole. `UNRESOLVED.txt` is removed first and saved last, so a folder without
   it holds an unfinished run. Runs that share a folder take turns.
-- A file that can't be removed or saved doesn't stop other blocked products from losing theirs. But a
-  run that's refused, or that fails before it has removed `UNRESOLVED.txt`, changes no file.
+- Leftovers and blocked products' files are removed after `UNRESOLVED.txt`, and before anything is saved.
+- If the folder can't be listed, a file that might be a leftover can't be read, or a file can't be
+  removed, the other removals are still tried. The run then saves nothing, and exits with 3. It reports
+  the first failure and prints no summary, so it doesn't name the leftovers that it did remove.
+- A run that's refused, or that fails before it has removed `UNRESOLVED.txt`, changes no file.
 - No link in the output folder is followed. One in place of a blocked product's file is removed, and
   one in place of a ready product's makes the run fail.

@@ -46,12 +46,22 @@ a shipped component that:
 - isn't in the inventory
 - lacks the text of a chosen license, or has a text for a license that it doesn't offer
 
+**Each inventory needs its own output folder,** because a run removes the notices of products that
+its inventory doesn't have. Such a *leftover* is a regular file, directly in the folder, named
+`NOTICES-X.txt`, whose first line is exactly `Third-party notices for X` and ends in LF or CRLF,
+where no product is named exactly X. Each gets a line after the products', in byte order of X:
+
+    desktop: not in the inventory, removed NOTICES-desktop.txt
+
+That doesn't change the exit code or `UNRESOLVED.txt`. Anything else that belongs to no product is
+left alone, such as a handwritten file, a copy under another name, a folder or a link.
+
 | Exit code | Meaning |
 |-|-|
 | 0 | Every product has its file. |
 | 1 | Some product is blocked. The others have their files. |
 | 2 | An option or an input file is wrong. Nothing was changed. |
-| 3 | The output couldn't be written. Don't release from that folder. |
+| 3 | The output couldn't be written, or the folder couldn't be cleared of leftovers. Don't release from that folder. |
 | 101 | The summary couldn't be printed, or the program crashed. |
 | 141 | The summary went to a closed pipe, whether or not a product is blocked. |
 
@@ -79,8 +89,8 @@ Proved of the output:
   number, and nothing else. A text's heading names only licenses that use it.
 - A notices file is only saved for a product that isn't blocked, and holds that product's own credits.
 - Every blocked product's earlier file is removed before anything is saved. No other file is removed,
-  apart from `UNRESOLVED.txt`. If removing that succeeds, even a run that then fails tries to remove
-  every blocked product's file.
+  apart from leftovers and `UNRESOLVED.txt`. If removing that succeeds, even a run that then fails
+  tries to remove every blocked product's file.
 - The old `UNRESOLVED.txt` is removed before anything is saved, and nothing is saved after the new one.
 - A run that gets as far as its inputs, and can print its summary, exits with 0 just when no product
   is blocked and every file was saved.

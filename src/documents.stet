@@ -32,6 +32,9 @@ spec fn text_sections(texts: [Text], names: [List<Text>]) -> [u8] {
 const introduction =
   "It includes the components below. The texts of their licenses follow the list.\n"
 
+// The first line of a notices file, by which a later run knows whose it is.
+pub fn first_line(product: Str) -> Text { "Third-party notices for {product}" }
+
 pub fn notices_text(product: Str, notices: Notices) -> Text {
   // The page has one entry for each credit, then one section for each text, and nothing else.
   spec title = "Third-party notices for {product}\n\n".bytes
@@ -45,7 +48,7 @@ pub fn notices_text(product: Str, notices: Notices) -> Text {
         + text_sections(notices.texts, names_by_text(notices))
   }
 
-  var page = "Third-party notices for {product}\n\n"
+  var page = first_line(product) + "\n\n"
   if notices.credits.is_empty() { return page + "It includes no third-party components.\n" }
 
   page += introduction

@@ -24,6 +24,9 @@ Options is cli.Cli {
 // The ways that a run can fail. Each one holds the message for the user.
 type Failure = bad_input(Text) | write_failed(Text)
 
+// What a finished run did. `leftovers` has the former products whose files it removed.
+data Report { outcomes: Map<ProductName, Outcome>, leftovers: List<Text> }
+
 // Files only change by `output.write`, and only `run` calls that, so their claims cover every
 // change.
 claim never uses files except [files.read, output.write]
@@ -34,7 +37,7 @@ fn load<T: Owned>(file: cli.File, parse: fn([u8]) -> T fails Mistake) -> T {
   parse(source) catch e { fail Failure.bad_input("{file.path()}: {e.message}") }
 }
 
-fn run(options: Options) -> Map<ProductName, Outcome> {
+fn run(options: Options) -> Report {
   // What's written is each product's own outcome, by the inventory and the policy that were read.
   claim before output.write(_, written) {
     any inventories.parse returned parsed {
@@ -43,20 +46,22 @@ fn run(options: Options) -> Map<ProductName, Outcome> {
   }
 
   claim if succeeds {
-    last output.write(_, written) returned _ and identical(written, result)
+    last output.write(_, written) returned removed
+      and identical(written, result.outcomes)
+      and removed == result.leftovers
   }
 
   inventory = load(options.inventory, source => inventories.parse(source))
   policy = load(options.policy, source => policies.parse(source))
   outcomes = notices.decide_all(inventory, policy)
-  save(options, outcomes) catch io.Error(e) {
+  leftovers = save(options, outcomes) catch io.Error(e) {
     fail Failure.write_failed("the output is incomplete: {e.unquoted()}")
   }
 
-  outcomes
+  Report { outcomes, leftovers }
 }
 
-fn save(options: Options, outcomes: Map<ProductName, Outcome>) {
+fn save(options: Options, outcomes: Map<ProductName, Outcome>) -> List<Text> {
   for input in [options.inventory, options.policy] {
     if output.would_overwrite(options.out.path(), outcomes.keys(), input.path()) {
       fail Failure.bad_input("{input.path()}: the output would overwrite it")
@@ -82,13 +87,13 @@ fn main() -> u8 {
   // This returns 0 just when all the output was written and no product is blocked. If the summary
   // is lost, the runtime exits with a code of its own in place of 0.
   claim if run called {
-    (result == 0) == any run returned written {
-      every _, outcome in written { outcome is :ready(_) }
+    (result == 0) == any run returned done {
+      every _, outcome in done.outcomes { outcome is :ready(_) }
     }
   }
 
   options = cli.read<Options>("notices", reject_repeats: true) catch e { return cli.report(e) }
-  outcomes = run(options) catch failure {
+  Report { outcomes, leftovers } = run(options) catch failure {
     return match failure {
       :bad_input(message) => report_error(2, message)
       :write_failed(message) => report_error(3, message)
@@ -96,5 +101,9 @@ fn main() -> u8 {
   }
 
   for product, outcome in outcomes { Console.print(summary(product, outcome)) }
+  for product in leftovers {
+    Console.print("{product}: not in the inventory, removed {output.notices_name(product)}")
+  }
+
   if outcomes.any((_, outcome) => outcome is :blocked(_)) { 1 } else { 0 }
 }

@@ -1,4 +1,5 @@
 // These tests run the real main on a simulated machine.
+import file_details
 import io
 import random
 import server/scenarios { CommandResult, check_concurrent, read_file, run_command, write_file }
@@ -362,6 +363,69 @@ test "a refused run removes no leftover, but one with no products does" with sce
     expect run_command(strict)
       == CommandResult { stdout: "desktop: not in the inventory, removed NOTICES-desktop.txt\n" }
     expect io.list_names("out") == ["UNRESOLVED.txt"]
+  })
+}
+
+test "a leftover that can't be read doesn't keep the others, or a blocked product's file"
+    with scenarios {
+  with_tool(() => {
+    _ = run_command(lenient)
+    for product in ["a", "m", "z"] {
+      write_file("out/NOTICES-{product}.txt", old_notices(product))
+    }
+
+    stuck = "NOTICES-{each("a", "m", "z")}.txt"
+    if each(false, true) {
+      file_details.chmod("out/{stuck}", 0)
+    } else {
+      scenarios.main_host().edit_disk(disk => { disk.denied = ["out/{stuck}"] })
+    }
+
+    expect run_command(strict) == CommandResult {
+      exit_code: 3,
+      stderr: "notices: the output is incomplete: out/{stuck}: access is denied\n",
+    }
+
+    expect io.list_names("out") == [stuck, "NOTICES-app.txt"].sorted()
+  })
+}
+
+test "a leftover that can't be removed doesn't keep them either" with scenarios {
+  products: List<Text> = ["a", "m", "z"]
+  with_tool(() => {
+    // Each of a run's first changes fails in turn. Three of those are the leftovers' removals.
+    var stuck = List<Text>()
+    for change in 0..12 {
+      expect run_command(lenient).exit_code == 0
+      for product in products {
+        write_file("out/NOTICES-{product}.txt", old_notices(product))
+      }
+
+      scenarios.main_host().edit_disk(disk => { disk.failing_changes = [change] })
+      result = run_command(strict)
+      expect result.exit_code == 3 and result.stdout == ""
+
+      left = io.list_names("out")
+      name = left.first_where(each => result.stderr.contains(each)) else continue
+      if not products.any(product => name == "NOTICES-{product}.txt") { continue }
+      expect left == [name, "NOTICES-app.txt"].sorted()
+      stuck.push(name)
+    }
+
+    expect stuck == ["NOTICES-a.txt", "NOTICES-m.txt", "NOTICES-z.txt"]
+  })
+}
+
+test "a file that can't be a leftover needn't be readable" with scenarios {
+  with_tool(() => {
+    _ = run_command(lenient)
+    write_file("out/private.txt", "mine")
+    write_file("out/NOTICES-folder.txt/inside", "mine")
+    for name in ["private.txt", "NOTICES-folder.txt", "NOTICES-sdk.txt"] {
+      file_details.chmod("out/{name}", 0)
+    }
+
+    expect run_command(strict).exit_code == 1
   })
 }
 

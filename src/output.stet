@@ -1,13 +1,17 @@
 // The output folder: a notices file for each product that's ready, and the list of unresolved
 // cases.
 import io
+import system
 import ./documents
 import ./inventory { ProductName }
 import ./notices { Case, Outcome }
 
 pub const list_name = "UNRESOLVED.txt"
 
-pub fn notices_name(product: ProductName) -> Text { "NOTICES-{product}.txt" }
+pub fn notices_name(product: Str) -> Text { "NOTICES-{product}.txt" }
+
+// Returns the product whose notices file would have this name.
+fn product_of(name: Str) -> Str? { (try name.strip_prefix("NOTICES-")).strip_suffix(".txt") }
 
 spec fn was_saved(name: Str) -> Bool {
   any io.Folder.save(_, saved, _, _, _) returned _ { saved == name }
@@ -22,7 +26,8 @@ spec fn tried_to_remove(name: Str) -> Bool {
 }
 
 // The list is removed first and saved last, so a folder that has one holds a finished run.
-pub fn write(path: Path, outcomes: Map<ProductName, Outcome>) {
+// Returns the products whose leftovers were removed, in byte order.
+pub fn write(path: Path, outcomes: Map<ProductName, Outcome>) -> List<Text> {
   // A notices file is only saved for a product that's ready, and holds that product's page.
   claim before io.Folder.save(_, name, contents, _, _) {
     name == list_name or any product, outcome in outcomes {
@@ -55,14 +60,19 @@ pub fn write(path: Path, outcomes: Map<ProductName, Outcome>) {
     outcome is :ready(_) or tried_to_remove(notices_name(product))
   }
 
-  // No other file is removed, apart from the list.
+  // No other file is removed, apart from the list and the leftovers.
   claim before io.Folder.remove(_, name, _) {
-    name == list_name or any product, outcome in outcomes {
-      outcome is :blocked(_) and name == notices_name(product)
-    }
+    name == list_name
+      or (any product, outcome in outcomes {
+        outcome is :blocked(_) and name == notices_name(product)
+      })
+      or any holds_notices(_, product) returned true {
+        name == notices_name(product) and not outcomes.has(product)
+      }
   }
 
   claim never uses files except [
+    files.read,
     io.Folder.open_or_create,
     io.Folder.lock,
     io.Folder.remove,
@@ -73,10 +83,17 @@ pub fn write(path: Path, outcomes: Map<ProductName, Outcome>) {
   _lock = folder.lock()
   folder.remove(list_name)
 
-  // An earlier run's file mustn't go out with a product that's now blocked. These are removed
-  // before anything is saved, since saving is likelier to fail, and one that can't be removed
-  // doesn't keep the others.
-  var blocked = Map<Text, List<Case>>(), first_failure: io.Error? = none
+  // An earlier run's file mustn't go out with a product that's now renamed, dropped or blocked.
+  // These are removed before anything is saved, since saving is likelier to fail, and one that
+  // can't be removed doesn't keep the others. Leftovers come first, or on a disk that ignores case
+  // one could go unreported, as a blocked product's file.
+  var first_failure: io.Error? = none
+  leftovers = find_leftovers(folder, outcomes, edit first_failure)
+  for product in leftovers {
+    folder.remove(notices_name(product)) catch e { first_failure = first_failure else e }
+  }
+
+  var blocked = Map<Text, List<Case>>()
   for product, outcome in outcomes {
     invariant every done, its_outcome in outcomes {
       _rest.has(done) or its_outcome is :ready(_) or tried_to_remove(notices_name(done))
@@ -99,10 +116,49 @@ pub fn write(path: Path, outcomes: Map<ProductName, Outcome>) {
   }
 
   folder.save(list_name, documents.unresolved_text(blocked))
+  leftovers
+}
+
+// Returns the products that have notices in the folder and aren't in the inventory, in byte order.
+// It goes on past a file that can't be read.
+fn find_leftovers(
+  folder: io.Folder,
+  outcomes: Map<ProductName, Outcome>,
+  edit first_failure: io.Error?,
+) -> List<Text> {
+  names = folder.list_names() catch e {
+    first_failure = first_failure else e
+    return []
+  }
+
+  var leftovers = List<Text>()
+  for name in names {
+    product = product_of(name) else continue
+    if outcomes.has(product) { continue }
+    is_leftover = holds_notices(folder, product) catch e {
+      first_failure = first_failure else e
+      continue
+    }
+
+    if is_leftover { leftovers.push(product) }
+  }
+
+  leftovers.sorted_by(product => system.raw_name_bytes(product))
+}
+
+// Whether the product's file is a regular one that begins as its notices would.
+fn holds_notices(folder: io.Folder, product: Str) -> Bool {
+  name = notices_name(product)
+  if folder.stat(name)?.kind != :file { return false }
+  wanted = system.raw_name_bytes(documents.first_line(product))
+  var start = List.filled(wanted.size + "\r\n".size, u8(0))
+  size = folder.open(name).read_at(0, edit start)
+  (line, some(_)) = start[..size].cut('\n') else return false
+  (line.strip_suffix("\r") else line) == wanted
 }
 
 // Whether `write` would replace or remove this file. Like `write`, it follows no link in the
-// folder.
+// folder. An input is JSON, so it can't be a leftover.
 pub fn would_overwrite(path: Path, products: [ProductName], file: Path) -> Bool {
   folder = io.Folder.open_to_read(path) catch io.Error { reason: :missing, .. } { return false }
   input = io.stat(file) else return false
