@@ -45,7 +45,8 @@ None.
 - A leftover's X needn't be a name that a product could have. It may be empty, say.
 - A run that's killed may leave a hidden draft in the folder, which stays until that file is next saved.
 - Each file is replaced whole. `UNRESOLVED.txt` is removed first and saved last, so a folder without
-  it holds an unfinished run. Runs that share a folder take turns.
+  it holds an unfinished run. Runs that share a folder take turns. But one that may not list the
+  folder can't lock it, so it makes its removals without waiting, and exits with 3.
 - Leftovers and blocked products' files are removed after `UNRESOLVED.txt`, and before anything is saved.
 - If the folder can't be listed, a file that might be a leftover can't be read, or a file can't be
   removed, the other removals are still tried. The run then saves nothing, and exits with 3. It reports

@@ -416,6 +416,25 @@ test "a leftover that can't be removed doesn't keep them either" with scenarios 
   })
 }
 
+test "a blocked product loses its old file, even if the folder can't be listed" with scenarios {
+  with_tool(() => {
+    write_file(
+      "in.json",
+      inventory_of(`"app": {}, "cli": {"ships": ["packer"]}, "sdk": {"ships": ["packer"]}`),
+    )
+    for product in ["app", "cli", "sdk"] { write_file("out/NOTICES-{product}.txt", "old") }
+    write_file("out/UNRESOLVED.txt", "")
+    file_details.chmod("out", 0o300)
+    expect run_command(strict) == CommandResult {
+      exit_code: 3,
+      stderr: "notices: the output is incomplete: out: access is denied\n",
+    }
+
+    file_details.chmod("out", 0o700)
+    expect files_in_folder() == Map.of_pairs([("NOTICES-app.txt", "old")])
+  })
+}
+
 test "a file that can't be a leftover needn't be readable" with scenarios {
   with_tool(() => {
     _ = run_command(lenient)

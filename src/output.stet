@@ -80,14 +80,21 @@ pub fn write(path: Path, outcomes: Map<ProductName, Outcome>) -> List<Text> {
   ]
 
   folder = io.Folder.open_or_create(path)
-  _lock = folder.lock()
+
+  // A folder that can't be listed can't be locked either, but its old files still have to go.
+  var first_failure: io.Error? = none
+  _lock: io.Lock? = folder.lock() catch e {
+    if e.reason is not :denied { fail e }
+    first_failure = e
+    none
+  }
+
   folder.remove(list_name)
 
   // An earlier run's file mustn't go out with a product that's now renamed, dropped or blocked.
   // These are removed before anything is saved, since saving is likelier to fail, and one that
   // can't be removed doesn't keep the others. Leftovers come first, or on a disk that ignores case
   // one could go unreported, as a blocked product's file.
-  var first_failure: io.Error? = none
   leftovers = find_leftovers(folder, outcomes, edit first_failure)
   for product in leftovers {
     folder.remove(notices_name(product)) catch e { first_failure = first_failure else e }
