@@ -88,10 +88,13 @@ Proved of the output:
   lines, its licenses and their texts' numbers. Then it has each text once, whole and under that
   number, and nothing else. A text's heading names only licenses that use it.
 - A notices file is only saved for a product that isn't blocked, and holds that product's own credits.
-- Every blocked product's earlier file is removed before anything is saved. No other file is removed,
-  apart from leftovers and `UNRESOLVED.txt`. If removing that succeeds, even a run that then fails
-  tries to remove every blocked product's file.
-- The old `UNRESOLVED.txt` is removed before anything is saved, and nothing is saved after the new one.
+- Every blocked product's earlier file and every leftover is removed before anything is saved. No other
+  file is removed, apart from `UNRESOLVED.txt`. If removing that succeeds, even a run that then fails
+  tries to remove every blocked product's file, and every leftover that it found.
+- A file is taken for a leftover just when it is one, provided that no other program changes the
+  folder during the run.
+- The old `UNRESOLVED.txt` is removed before anything else is removed or saved, and nothing is saved
+  after the new one.
 - A run that gets as far as its inputs, and can print its summary, exits with 0 just when no product
   is blocked and every file was saved.
 
@@ -106,11 +109,14 @@ The rest is only tested:
 - The order of credits and licenses, and that a text's heading leaves no license out.
 - The files' names and folder, the printed summary, and which of the exit codes 1, 2 and 3 is given.
 - That no input is overwritten.
+- That the search for leftovers goes on past a file that can't be read, and that a folder that can't
+  be listed still loses its blocked products' files.
 - What's left after a crash, a disk fault or two runs at once.
 
-A slow model checks the whole command's files, summary and exit code on random inventories of three
-products. It draws expressions with chains, `WITH` and `+`, names that differ only in case, and each
-kind of problem that blocks a product.
+A slow model checks the whole command's files, summary and exit code on random inventories of up to
+three products. It draws expressions with chains, `WITH` and `+`, names that differ only in case, and
+each kind of problem that blocks a product. It also renames and drops products between runs, and adds
+leftovers and files that nearly are.
 
 An inventory of 50,000 components (56 MB) and four products takes one to two seconds and 180 MB.
 Every product is decided before any file is written, so a run also needs about as much memory as all

@@ -11,7 +11,11 @@ pub const list_name = "UNRESOLVED.txt"
 pub fn notices_name(product: Str) -> Text { "NOTICES-{product}.txt" }
 
 // Returns the product whose notices file would have this name.
-fn product_of(name: Str) -> Str? { (try name.strip_prefix("NOTICES-")).strip_suffix(".txt") }
+fn product_of(name: Str) -> Str? {
+  claim every product: Text { (result == product) == (name == notices_name(product)) }
+
+  (try name.strip_prefix("NOTICES-")).strip_suffix(".txt")
+}
 
 spec fn was_saved(name: Str) -> Bool {
   any io.Folder.save(_, saved, _, _, _) returned _ { saved == name }
@@ -23,6 +27,33 @@ spec fn was_removed(name: Str) -> Bool {
 
 spec fn tried_to_remove(name: Str) -> Bool {
   was_removed(name) or any io.Folder.remove(_, tried, _) failed _ { tried == name }
+}
+
+// Whether a look at this product's file showed it to be a leftover.
+spec fn is_leftover(product: Str, outcomes: Map<ProductName, Outcome>) -> Bool {
+  not outcomes.has(product) and any holds_notices(_, seen) returned true { seen == product }
+}
+
+// Whether each name that the folder listed is no leftover's, or is among those that were found.
+spec fn none_is_missed(found: [Text], outcomes: Map<ProductName, Outcome>) -> Bool {
+  any io.Folder.list_names(_, below) returned names {
+    below == "" and every name in names { is_accounted_for(name, found, outcomes) }
+  }
+}
+
+spec fn is_accounted_for(name: Str, found: [Text], outcomes: Map<ProductName, Outcome>) -> Bool {
+  if product_of(name) is some(product) {
+    outcomes.has(product)
+      or found.has(product)
+      or any holds_notices(_, seen) returned false { seen == product }
+  }
+}
+
+// Whether these are all of the folder's leftovers, and they're gone.
+spec fn are_cleared(found: [Text], outcomes: Map<ProductName, Outcome>) -> Bool {
+  none_is_missed(found, outcomes) and every product in found {
+    is_leftover(product, outcomes) and was_removed(notices_name(product))
+  }
 }
 
 // The list is removed first and saved last, so a folder that has one holds a finished run.
@@ -60,6 +91,17 @@ pub fn write(path: Path, outcomes: Map<ProductName, Outcome>) -> List<Text> {
     outcome is :ready(_) or tried_to_remove(notices_name(product))
   }
 
+  // The same goes for the leftovers, and the result names just those.
+  claim before io.Folder.save(_, _, _, _, _) {
+    any remove_leftovers returned found { are_cleared(found, outcomes) }
+  }
+
+  claim not was_removed(list_name) or remove_leftovers returned _
+  claim if succeeds { are_cleared(result, outcomes) }
+
+  // Nothing is removed before the list.
+  claim before io.Folder.remove(_, name, _) { name == list_name or was_removed(list_name) }
+
   // No other file is removed, apart from the list and the leftovers.
   claim before io.Folder.remove(_, name, _) {
     name == list_name
@@ -95,13 +137,10 @@ pub fn write(path: Path, outcomes: Map<ProductName, Outcome>) -> List<Text> {
   // These are removed before anything is saved, since saving is likelier to fail, and one that
   // can't be removed doesn't keep the others. Leftovers come first, or on a disk that ignores case
   // one could go unreported, as a blocked product's file.
-  leftovers = find_leftovers(folder, outcomes, edit first_failure)
-  for product in leftovers {
-    folder.remove(notices_name(product)) catch e { first_failure = first_failure else e }
-  }
-
+  leftovers = remove_leftovers(folder, outcomes, edit first_failure)
   var blocked = Map<Text, List<Case>>()
   for product, outcome in outcomes {
+    invariant first_failure is not none or are_cleared(leftovers, outcomes)
     invariant every done, its_outcome in outcomes {
       _rest.has(done) or its_outcome is :ready(_) or tried_to_remove(notices_name(done))
     }
@@ -118,11 +157,39 @@ pub fn write(path: Path, outcomes: Map<ProductName, Outcome>) -> List<Text> {
   if first_failure is some(e) { fail e }
 
   for product, outcome in outcomes {
+    invariant are_cleared(leftovers, outcomes)
+
     :ready(notices) = outcome else continue
     folder.save(notices_name(product), documents.notices_text(product, notices))
   }
 
   folder.save(list_name, documents.unresolved_text(blocked))
+  leftovers
+}
+
+fn remove_leftovers(
+  folder: io.Folder,
+  outcomes: Map<ProductName, Outcome>,
+  edit first_failure: io.Error?,
+) -> List<Text> {
+  claim first_failure is not none or (old first_failure is none and are_cleared(result, outcomes))
+
+  // Whatever fails, it tries to remove each one that was found.
+  claim any find_leftovers returned found {
+    every product in found { tried_to_remove(notices_name(product)) }
+  }
+
+  leftovers = find_leftovers(folder, outcomes, edit first_failure)
+  for at, product in leftovers {
+    invariant every done in leftovers[..at] { tried_to_remove(notices_name(done)) }
+    invariant first_failure is not none
+      or every done in leftovers[..at] { was_removed(notices_name(done)) }
+    invariant first_failure is not none
+      or (old first_failure is none and none_is_missed(leftovers, outcomes))
+
+    folder.remove(notices_name(product)) catch e { first_failure = first_failure else e }
+  }
+
   leftovers
 }
 
@@ -133,28 +200,57 @@ fn find_leftovers(
   outcomes: Map<ProductName, Outcome>,
   edit first_failure: io.Error?,
 ) -> List<Text> {
+  claim every product in result { is_leftover(product, outcomes) }
+  claim first_failure is not none
+    or (old first_failure is none and none_is_missed(result, outcomes))
+
   names = folder.list_names() catch e {
     first_failure = first_failure else e
     return []
   }
 
   var leftovers = List<Text>()
-  for name in names {
+  for at, name in names {
+    invariant every product in leftovers { is_leftover(product, outcomes) }
+    invariant first_failure is not none
+      or (old first_failure is none
+        and every done in names[..at] { is_accounted_for(done, leftovers, outcomes) })
+
     product = product_of(name) else continue
     if outcomes.has(product) { continue }
-    is_leftover = holds_notices(folder, product) catch e {
+    is_stale = holds_notices(folder, product) catch e {
       first_failure = first_failure else e
       continue
     }
 
-    if is_leftover { leftovers.push(product) }
+    if is_stale { leftovers.push(product) }
   }
 
   leftovers.sorted_by(product => system.raw_name_bytes(product))
 }
 
+spec fn is_regular_file(name: Str) -> Bool {
+  any io.Folder.stat(_, seen) returned some(stat) { seen == name and stat.kind == :file }
+}
+
+// A line has no LF in it, and a CR before its LF is part of its ending.
+spec fn has_first_line(contents: [u8], line: [u8]) -> Bool {
+  not line.has('\n')
+    and (contents.starts_with(line + "\r\n")
+      or (contents.starts_with(line + "\n") and not line.ends_with("\r")))
+}
+
 // Whether the product's file is a regular one that begins as its notices would.
 fn holds_notices(folder: io.Folder, product: Str) -> Bool {
+  claim never uses files except [files.read]
+  claim every contents: List<u8> {
+    if succeeds and io.holds(folder.name_of(notices_name(product)), contents) {
+      result
+        == (is_regular_file(notices_name(product))
+          and has_first_line(contents, system.raw_name_bytes(documents.first_line(product))))
+    }
+  }
+
   name = notices_name(product)
   if folder.stat(name)?.kind != :file { return false }
   wanted = system.raw_name_bytes(documents.first_line(product))
