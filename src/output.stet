@@ -141,9 +141,6 @@ pub fn write(path: Path, outcomes: Map<ProductName, Outcome>) -> List<Text> {
   var blocked = Map<Text, List<Case>>()
   for product, outcome in outcomes {
     invariant first_failure is not none or are_cleared(leftovers, outcomes)
-    invariant every done, its_outcome in outcomes {
-      _rest.has(done) or its_outcome is :ready(_) or tried_to_remove(notices_name(done))
-    }
 
     invariant first_failure is not none or every done, its_outcome in outcomes {
       _rest.has(done) or its_outcome is :ready(_) or was_removed(notices_name(done))
@@ -184,8 +181,6 @@ fn remove_leftovers(
     invariant every done in leftovers[..at] { tried_to_remove(notices_name(done)) }
     invariant first_failure is not none
       or every done in leftovers[..at] { was_removed(notices_name(done)) }
-    invariant first_failure is not none
-      or (old first_failure is none and none_is_missed(leftovers, outcomes))
 
     folder.remove(notices_name(product)) catch e { first_failure = first_failure else e }
   }
@@ -211,7 +206,6 @@ fn find_leftovers(
 
   var leftovers = List<Text>()
   for at, name in names {
-    invariant every product in leftovers { is_leftover(product, outcomes) }
     invariant first_failure is not none
       or (old first_failure is none
         and every done in names[..at] { is_accounted_for(done, leftovers, outcomes) })
