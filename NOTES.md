@@ -42,7 +42,8 @@ None.
   that's blank or isn't one line, or a license that the policy prefers twice or both prefers and forbids.
 - It's also refused if a product's name has a slash or a backslash, if two differ only in case or in
   spaces at either end, or if the output would overwrite an input.
-- A leftover's X needn't be a name that a product could have. It may be empty, say.
+- A leftover's X needn't be a name that a product could have. It may be empty, or not UTF-8. It's
+  printed as it is, except that each invalid byte shows as a private-use character.
 - A run that's killed may leave a hidden draft in the folder, which stays until that file is next saved.
 - Each file is replaced whole. `UNRESOLVED.txt` is removed first and saved last, so a folder without
   it holds an unfinished run. Runs that share a folder take turns. But one that may not list the

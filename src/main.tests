@@ -2,6 +2,7 @@
 import file_details
 import io
 import random
+import system
 import server/scenarios { CommandResult, check_concurrent, read_file, run_command, write_file }
 import ./model
 
@@ -346,6 +347,23 @@ test "leftovers are listed after the products, in byte order of their products' 
     }
 
     expect io.list_names("out") == ["NOTICES-studio.txt", "UNRESOLVED.txt"]
+  })
+}
+
+test "a name that isn't UTF-8 is matched and sorted by its bytes" with scenarios {
+  with_tool(() => {
+    write_file("in.json", inventory_of(""))
+    names: List<List<u8>> = [[0x80], copy "é".bytes]
+    io.make_folders("out")
+    var summary = ""
+    for name in names {
+      product = system.decode_file_name(name)
+      io.save("out/NOTICES-{product}.txt", concat(["Third-party notices for ", name, "\n"]))
+      summary += "{product}: not in the inventory, removed NOTICES-{product}.txt\n"
+    }
+
+    expect run_command(strict) == CommandResult { stdout: summary }
+    expect io.list_names("out") == ["UNRESOLVED.txt"]
   })
 }
 
