@@ -1,23 +1,30 @@
 # Notes
 
 ## Open questions about the spec
-None.
+- Should a ruling be able to rescue a text that's filed under a name like `Apache 2.0`? That isn't one
+  license, so an inventory with it in `texts` is refused, whatever the rulings say.
 
 ## Rules that must always hold
 1. Every component that ships in a product is credited in its file exactly once, with all its
    copyright lines.
 2. Nothing else is credited. A tool that's only used for building isn't, and can't block a product.
-3. A license that the policy forbids is never chosen.
+3. A license that the policy forbids is never chosen, whatever the rulings say.
 4. The chosen licenses are a choice that the component really offers, and the policy prefers no other.
+   The offer is its `license` field, or the `means` of the ruling that replaces that. The policy
+   includes the exceptions that apply to that component in that product.
 5. A product that ships a component with no acceptable choice gets no file, and doesn't keep one from
    an earlier run. The case is on the list of unresolved cases.
 6. Two license texts are printed as one only when they differ in nothing but spacing.
 7. After a run that exits with 0 or 1, the folder has no leftover, and no file for a blocked product.
    README.md says what a leftover is.
 8. No file is removed but a leftover, a blocked product's file and the old `UNRESOLVED.txt`.
+9. A finding or an exception affects only its own component, and an exception only its own products.
+   Neither lets anything through once the `license` field has changed.
+10. A ruling's reason never reaches a notices file.
 
 ## Other rules
-- A license that the policy doesn't list isn't acceptable.
+- A license that the policy doesn't list isn't acceptable, unless an exception allows it. One
+  that's allowed isn't among a case's licenses that are "Not in the policy".
 - The best choice does without the least preferred license, then without the next least preferred,
   and so on. So two well-liked licenses beat one that's liked less than either.
 - A chosen license with no text blocks the product. A less preferred one isn't tried in its place.
@@ -42,6 +49,15 @@ None.
   that's blank or isn't one line, or a license that the policy prefers twice or both prefers and forbids.
 - It's also refused if a product's name has a slash or a backslash, if two differ only in case or in
   spaces at either end, or if the output would overwrite an input.
+- A ruling is refused if a field is `null`, if it mixes the fields of two kinds, or if it names a
+  component or a product that's blank or isn't one line. `products` may name one product twice.
+- Two exceptions for one component and license are refused even if they differ in `written`, in
+  `products` or in the case of `allow`.
+- `allow` is a license's name, as in the policy, so `(MIT)` is refused. `written` and `means` are
+  expressions, so there `(MIT)` is one license, and a text can move from it or to it.
+- Only a component's own text moves to `means`, and never a standard one. A blank text moves too. If
+  there's already one for `means`, even a blank one, the text for `written` stays, and blocks.
+- An exception counts as used even if its component then blocks the product over a text.
 - A leftover's X needn't be a name that a product could have. It may be empty, or not UTF-8. It's
   printed as it is, except that each invalid byte shows as a private-use character.
 - A run that's killed may leave a hidden draft in the folder, which stays until that file is next saved.
