@@ -1,4 +1,5 @@
 // Crediting one component: which licenses it's used under, and with which texts.
+import ./inputs { Inputs }
 import ./inventory { Component, Inventory, Line, looks_blank }
 import ./license { Key, Offer, mentions, parse_offer }
 import ./policy { Policy, one_choice_is_best }
@@ -38,18 +39,18 @@ spec fn are_named_once(terms: [Terms]) -> Bool {
 
 // Whether this credit has all of its component's copyright lines, the best acceptable choice of its
 // licenses and no forbidden one, and points to the words of each license's text.
-pub spec fn Credit.is_right(self, inventory: Inventory, policy: Policy, texts: [Text]) -> Bool {
-  inventory.components.get(@name) is some(component)
+pub spec fn Credit.is_right(self, inputs: Inputs, texts: [Text]) -> Bool {
+  inputs.inventory.components.get(@name) is some(component)
     and @copyrights == component.copyrights
     and are_named_once(@terms)
-    and (every terms in @terms { not policy.forbidden.has(terms.key) })
+    and (every terms in @terms { not inputs.policy.forbidden.has(terms.key) })
     and offer_of(component) is some(offer)
     and (any chosen: Set<Key> {
-      policy.is_best(chosen, offer) and are_exactly(@terms, chosen)
+      inputs.policy.is_best(chosen, offer) and are_exactly(@terms, chosen)
     })
     and every terms in @terms {
       terms.text_at < texts.size
-        and text_of(inventory, component, terms.key) is some(text)
+        and text_of(inputs.inventory, component, terms.key) is some(text)
         and same_words(texts[terms.text_at], text)
     }
 }
@@ -58,45 +59,45 @@ pub spec fn Credit.uses_text(self, at: Int) -> Bool {
   any terms in @terms { terms.text_at == at }
 }
 
-pub spec fn has_acceptable_choice(inventory: Inventory, policy: Policy, name: Line) -> Bool {
-  inventory.components.get(name) is some(component)
+pub spec fn has_acceptable_choice(inputs: Inputs, name: Line) -> Bool {
+  inputs.inventory.components.get(name) is some(component)
     and offer_of(component) is some(offer)
-    and any keys: Set<Key> { policy.accepts(keys, offer) }
+    and any keys: Set<Key> { inputs.policy.accepts(keys, offer) }
 }
 
 // Whether a component has an acceptable choice, a text for each license of the best one, and no
 // text for a license that it doesn't offer. Its other licenses need none.
-pub spec fn is_in_order(inventory: Inventory, policy: Policy, name: Line) -> Bool {
-  inventory.components.get(name) is some(component)
+pub spec fn is_in_order(inputs: Inputs, name: Line) -> Bool {
+  inputs.inventory.components.get(name) is some(component)
     and offer_of(component) is some(offer)
     and (every key, _ in component.texts { mentions(offer, key) })
     and any best: Set<Key> {
-      policy.is_best(best, offer)
-        and every key in best { text_of(inventory, component, key) is not none }
+      inputs.policy.is_best(best, offer)
+        and every key in best { text_of(inputs.inventory, component, key) is not none }
     }
 }
 
 // Credits a component, and adds the texts that it needs to `wordings`.
-pub fn of(inventory: Inventory, policy: Policy, name: Line, edit wordings: Wordings) -> Credit
-    fails Problem {
+pub fn of(inputs: Inputs, name: Line, edit wordings: Wordings) -> Credit fails Problem {
   claim if succeeds {
-    result.name == name and result.is_right(inventory, policy, wordings.texts)
+    result.name == name and result.is_right(inputs, wordings.texts)
   }
 
-  claim if not has_acceptable_choice(inventory, policy, name) { fails }
-  claim succeeds == is_in_order(inventory, policy, name)
+  claim if not has_acceptable_choice(inputs, name) { fails }
+  claim succeeds == is_in_order(inputs, name)
   claim (old wordings.texts).is_prefix_of(wordings.texts)
   claim if succeeds {
     every added in (old wordings.texts).size..wordings.texts.size { result.uses_text(added) }
   }
 
-  component = inventory.components.get(name) else fail Problem.not_in_inventory
+  component = inputs.inventory.components.get(name) else fail Problem.not_in_inventory
   offer = parse_offer(component.license) catch e {
     if component.license.is_blank() { fail Problem.no_license }
     fail Problem.unreadable_license(component.license, "{e.message} at character {e.offset + 1}")
   }
 
   names = offer.names()
+  policy = inputs.policy
   chosen = policy.choose(offer) else fail refusal(component.license, names, policy)
   for key, _ in component.texts {
     if not names.has(key) { fail Problem.text_not_on_offer(key) }
@@ -124,7 +125,7 @@ pub fn of(inventory: Inventory, policy: Policy, name: Line, edit wordings: Wordi
     invariant every each in terms { each.key == each.name.lower_ascii() }
     invariant every each in terms {
       each.text_at < wordings.texts.size
-        and text_of(inventory, component, each.key) is some(text)
+        and text_of(inputs.inventory, component, each.key) is some(text)
         and same_words(wordings.texts[each.text_at], text)
     }
 
@@ -132,7 +133,7 @@ pub fn of(inventory: Inventory, policy: Policy, name: Line, edit wordings: Wordi
       any each in terms { each.text_at == added }
     }
 
-    text = text_of(inventory, component, key) else fail Problem.no_text(names[key])
+    text = text_of(inputs.inventory, component, key) else fail Problem.no_text(names[key])
     terms.push(Terms { key, name: names[key], text_at: wordings.add(text) })
   }
 

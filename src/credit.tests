@@ -11,7 +11,7 @@ fn terms_for(component: Str, name: Line = "lib") -> List<(Text, Text)> {
     `{"products": {}, "components": {"lib": ` + component + `}, "texts": ` + standard_texts + "}"
   )
   var wordings = Wordings.new()
-  credit = of(inventory, policies.parse(house), name, edit wordings)
+  credit = of(Inputs { inventory, policy: policies.parse(house) }, name, edit wordings)
   credit.terms.map(terms => (terms.name, wordings.texts[terms.text_at]))
 }
 

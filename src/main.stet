@@ -4,6 +4,7 @@
 import cli
 import io
 import system
+import ./inputs { Inputs }
 import ./inventory as inventories { ProductName }
 import ./mistake { Mistake }
 import ./notices { Outcome, are_decided }
@@ -41,7 +42,9 @@ fn run(options: Options) -> Report {
   // What's written is each product's own outcome, by the inventory and the policy that were read.
   claim before output.write(_, written) {
     any inventories.parse returned parsed {
-      any policies.parse returned house { are_decided(written, parsed, house) }
+      any policies.parse returned house {
+        are_decided(written, Inputs { inventory: parsed, policy: house })
+      }
     }
   }
 
@@ -53,7 +56,7 @@ fn run(options: Options) -> Report {
 
   inventory = load(options.inventory, source => inventories.parse(source))
   policy = load(options.policy, source => policies.parse(source))
-  outcomes = notices.decide_all(inventory, policy)
+  outcomes = notices.decide_all(Inputs { inventory, policy })
   leftovers = save(options, outcomes) catch io.Error(e) {
     fail Failure.write_failed("the output is incomplete: {e.unquoted()}")
   }

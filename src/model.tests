@@ -2,6 +2,7 @@
 import json
 import random
 import ./documents
+import ./inputs { Inputs }
 import ./inventory as inventories
 import ./notices
 import ./policy as policies
@@ -397,11 +398,8 @@ test "a product's file, or what blocks it, matches the model" {
   for _ in 0..2000 {
     world = random_world(edit rng)
     inventory = inventories.parse(world.inventory_json())
-    match notices.decide(
-      inventory,
-      policies.parse(world.policy_json()),
-      inventory.products["sdk"],
-    ) {
+    policy = policies.parse(world.policy_json())
+    match notices.decide(Inputs { inventory, policy }, inventory.products["sdk"]) {
       :ready(ready) => {
         expect world.expected_cases(0) is none
         expect documents.notices_text("sdk", ready) == world.expected_file(0)

@@ -1,7 +1,7 @@
 // Deciding what goes in a product's notices file, or what blocks it.
 import ./credit { Credit, Problem, has_acceptable_choice, is_in_order }
+import ./inputs { Inputs }
 import ./inventory { Inventory, Line, Product, ProductName }
-import ./policy { Policy }
 import ./wordings { Wordings, same_words }
 
 pub type Outcome = ready(Notices) | blocked(List<Case>)
@@ -14,36 +14,32 @@ pub data Notices { credits: List<Credit>, texts: List<Text> }
 pub data Case { name: Line, problem: Problem, is_direct: Bool, used_by: List<Line> }
 
 // Whether these are the outcomes of all the inventory's products, each under its own name.
-pub spec fn are_decided(
-  outcomes: Map<ProductName, Outcome>,
-  inventory: Inventory,
-  policy: Policy,
-) -> Bool {
-  (every name, _ in outcomes { inventory.products.has(name) })
-    and every name, product in inventory.products {
-      outcomes.get(name) is some(outcome) and identical(outcome, decide(inventory, policy, product))
+pub spec fn are_decided(outcomes: Map<ProductName, Outcome>, inputs: Inputs) -> Bool {
+  (every name, _ in outcomes { inputs.inventory.products.has(name) })
+    and every name, product in inputs.inventory.products {
+      outcomes.get(name) is some(outcome) and identical(outcome, decide(inputs, product))
     }
 }
 
-pub fn decide_all(inventory: Inventory, policy: Policy) -> Map<ProductName, Outcome> {
-  claim are_decided(result, inventory, policy)
+pub fn decide_all(inputs: Inputs) -> Map<ProductName, Outcome> {
+  claim are_decided(result, inputs)
 
   var outcomes = Map<ProductName, Outcome>()
-  for name, product in inventory.products { outcomes[name] = decide(inventory, policy, product) }
+  for name, product in inputs.inventory.products { outcomes[name] = decide(inputs, product) }
   outcomes
 }
 
-pub fn decide(inventory: Inventory, policy: Policy, product: Product) -> Outcome {
+pub fn decide(inputs: Inputs, product: Product) -> Outcome {
   // Every shipped component is credited exactly once and in full, and nothing else is.
   claim if result is :ready(notices) {
-    every name in inventory.shipped(product) {
+    every name in inputs.inventory.shipped(product) {
       notices.credits.count(each => each.name == name) == 1
     }
   }
 
   claim if result is :ready(notices) {
     every each in notices.credits {
-      inventory.shipped(product).has(each.name) and each.is_right(inventory, policy, notices.texts)
+      inputs.inventory.shipped(product).has(each.name) and each.is_right(inputs, notices.texts)
     }
   }
 
@@ -51,7 +47,7 @@ pub fn decide(inventory: Inventory, policy: Policy, product: Product) -> Outcome
   claim if result is :ready(notices) {
     every each in notices.credits {
       every terms in each.terms {
-        every key in policy.forbidden { terms.name.lower_ascii() != key }
+        every key in inputs.policy.forbidden { terms.name.lower_ascii() != key }
       }
     }
   }
@@ -71,28 +67,28 @@ pub fn decide(inventory: Inventory, policy: Policy, product: Product) -> Outcome
   }
 
   // A shipped component with no acceptable choice blocks the product, and is reported.
-  claim every name in inventory.shipped(product) {
-    has_acceptable_choice(inventory, policy, name)
+  claim every name in inputs.inventory.shipped(product) {
+    has_acceptable_choice(inputs, name)
       or (result is :blocked(cases) and any case in cases { case.name == name })
   }
 
   // So does one with any other problem, such as no text for a chosen license.
-  claim every name in inventory.shipped(product) {
-    is_in_order(inventory, policy, name)
+  claim every name in inputs.inventory.shipped(product) {
+    is_in_order(inputs, name)
       or (result is :blocked(cases) and any case in cases { case.name == name })
   }
 
   // Only a shipped component with a real problem can block a product.
   claim if result is :blocked(cases) {
     cases.size > 0 and every case in cases {
-      inventory.shipped(product).has(case.name) and not is_in_order(inventory, policy, case.name)
+      inputs.inventory.shipped(product).has(case.name) and not is_in_order(inputs, case.name)
     }
   }
 
-  shipped = inventory.shipped(product)
+  shipped = inputs.inventory.shipped(product)
   names = shipped.keys().sorted_by(name => (name.lower_ascii(), copy name))
   prove every name in shipped { names.count_of(name) == 1 }
-  users = users_among(inventory, names)
+  users = users_among(inputs.inventory, names)
   direct = Set.of(product.ships)
   var credits = List<Credit>(), cases = List<Case>(), wordings = Wordings.new()
   for at, name in names {
@@ -109,16 +105,16 @@ pub fn decide(inventory: Inventory, policy: Policy, product: Product) -> Outcome
       }
     }
 
-    invariant every each in credits { each.is_right(inventory, policy, wordings.texts) }
+    invariant every each in credits { each.is_right(inputs, wordings.texts) }
     invariant every case in cases {
-      shipped.has(case.name) and not is_in_order(inventory, policy, case.name)
+      shipped.has(case.name) and not is_in_order(inputs, case.name)
     }
 
     invariant every i in 0..at {
-      is_in_order(inventory, policy, names[i]) or any case in cases { case.name == names[i] }
+      is_in_order(inputs, names[i]) or any case in cases { case.name == names[i] }
     }
 
-    found = credit.of(inventory, policy, name, edit wordings) catch problem {
+    found = credit.of(inputs, name, edit wordings) catch problem {
       cases.push(Case {
         name,
         problem,
