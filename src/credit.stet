@@ -19,8 +19,8 @@ pub type Problem =
   | no_text(license: Text)
   | text_not_on_offer(key: Key)  // Probably a typing mistake, which would drop that text.
 
-pub spec fn offer_of(component: Component) -> Offer? {
-  parse_offer(component.license) catch _ { return none }
+pub spec fn offer_of(inputs: Inputs, component: Component) -> Offer? {
+  parse_offer(inputs.license_of(component)) catch _ { return none }
 }
 
 spec fn are_exactly(terms: [Terms], keys: Set<Key>) -> Bool {
@@ -44,7 +44,7 @@ pub spec fn Credit.is_right(self, inputs: Inputs, texts: [Text]) -> Bool {
     and @copyrights == component.copyrights
     and are_named_once(@terms)
     and (every terms in @terms { not inputs.policy.forbidden.has(terms.key) })
-    and offer_of(component) is some(offer)
+    and offer_of(inputs, component) is some(offer)
     and (any chosen: Set<Key> {
       inputs.policy.is_best(chosen, offer) and are_exactly(@terms, chosen)
     })
@@ -61,7 +61,7 @@ pub spec fn Credit.uses_text(self, at: Int) -> Bool {
 
 pub spec fn has_acceptable_choice(inputs: Inputs, name: Line) -> Bool {
   inputs.inventory.components.get(name) is some(component)
-    and offer_of(component) is some(offer)
+    and offer_of(inputs, component) is some(offer)
     and any keys: Set<Key> { inputs.policy.accepts(keys, offer) }
 }
 
@@ -69,7 +69,7 @@ pub spec fn has_acceptable_choice(inputs: Inputs, name: Line) -> Bool {
 // text for a license that it doesn't offer. Its other licenses need none.
 pub spec fn is_in_order(inputs: Inputs, name: Line) -> Bool {
   inputs.inventory.components.get(name) is some(component)
-    and offer_of(component) is some(offer)
+    and offer_of(inputs, component) is some(offer)
     and (every key, _ in component.texts { mentions(offer, key) })
     and any best: Set<Key> {
       inputs.policy.is_best(best, offer)
@@ -91,14 +91,15 @@ pub fn of(inputs: Inputs, name: Line, edit wordings: Wordings) -> Credit fails P
   }
 
   component = inputs.inventory.components.get(name) else fail Problem.not_in_inventory
-  offer = parse_offer(component.license) catch e {
-    if component.license.is_blank() { fail Problem.no_license }
-    fail Problem.unreadable_license(component.license, "{e.message} at character {e.offset + 1}")
+  written = inputs.license_of(component)
+  offer = parse_offer(written) catch e {
+    if written.is_blank() { fail Problem.no_license }
+    fail Problem.unreadable_license(written, "{e.message} at character {e.offset + 1}")
   }
 
   names = offer.names()
   policy = inputs.policy
-  chosen = policy.choose(offer) else fail refusal(component.license, names, policy)
+  chosen = policy.choose(offer) else fail refusal(written, names, policy)
   for key, _ in component.texts {
     if not names.has(key) { fail Problem.text_not_on_offer(key) }
   }

@@ -131,7 +131,9 @@ pub fn unresolved_text(blocked: Map<Text, List<Case>>) -> Text {
     var section = "{product} is blocked by {cases.size.with_noun("component", "components")}\n"
     for case in cases {
       users = if case.is_direct { ["the product itself"] + case.used_by } else { case.used_by }
-      section += "  {case.name}\n    {explain(case.problem)}\n    Shipped by: {users.join(", ")}\n"
+      section += "  {case.name}\n    {explain(case.problem)}\n"
+      if case.read_by is some(ruling) { section += "    Read by ruling {ruling}.\n" }
+      section += "    Shipped by: {users.join(", ")}\n"
     }
 
     sections.push(section)

@@ -1,6 +1,6 @@
-// notices INVENTORY --policy FILE --out FOLDER
+// notices INVENTORY --policy FILE [--rulings FILE] --out FOLDER
 //
-// Reads the inventory and the policy, decides each product's notices, and writes the output folder.
+// Reads the input files, decides each product's notices, and writes the output folder.
 import cli
 import io
 import system
@@ -10,16 +10,21 @@ import ./mistake { Mistake }
 import ./notices { Outcome, are_decided }
 import ./output
 import ./policy as policies
+import ./rulings as all_rulings { Rulings }
 
 // Writes a third-party notices file for each product, and a list of unresolved cases.
 data Options {
   inventory: cli.File,  // the products and their components, in JSON
   policy: cli.File,     // the preferred and the forbidden licenses, in JSON
+  rulings: cli.File?,   // the recorded decisions that resolve cases, in JSON
   out: cli.File,        // where to write the files
 }
 
 Options is cli.Cli {
-  inventory as "INVENTORY", policy as "--policy FILE", out as "--out FOLDER"
+  inventory as "INVENTORY",
+  policy as "--policy FILE",
+  rulings as "--rulings FILE",
+  out as "--out FOLDER"
 }
 
 // The ways that a run can fail. Each one holds the message for the user.
@@ -39,11 +44,17 @@ fn load<T: Owned>(file: cli.File, parse: fn([u8]) -> T fails Mistake) -> T {
 }
 
 fn run(options: Options) -> Report {
-  // What's written is each product's own outcome, by the inventory and the policy that were read.
+  // What's written is each product's own outcome, by the files that were read.
   claim before output.write(_, written) {
     any inventories.parse returned parsed {
       any policies.parse returned house {
-        are_decided(written, Inputs { inventory: parsed, policy: house })
+        if options.rulings is none {
+          are_decided(written, Inputs { inventory: parsed, policy: house })
+        } else {
+          any all_rulings.parse returned recorded {
+            are_decided(written, Inputs { inventory: parsed, policy: house, rulings: recorded })
+          }
+        }
       }
     }
   }
@@ -56,7 +67,13 @@ fn run(options: Options) -> Report {
 
   inventory = load(options.inventory, source => inventories.parse(source))
   policy = load(options.policy, source => policies.parse(source))
-  outcomes = notices.decide_all(Inputs { inventory, policy })
+  rulings = if options.rulings is some(file) {
+    load(file, source => all_rulings.parse(source, policy))
+  } else {
+    Rulings.new()
+  }
+
+  outcomes = notices.decide_all(Inputs { inventory, policy, rulings })
   leftovers = save(options, outcomes) catch io.Error(e) {
     fail Failure.write_failed("the output is incomplete: {e.unquoted()}")
   }
@@ -65,7 +82,9 @@ fn run(options: Options) -> Report {
 }
 
 fn save(options: Options, outcomes: Map<ProductName, Outcome>) -> List<Text> {
-  for input in [options.inventory, options.policy] {
+  files: List<cli.File?> = [options.inventory, options.policy, options.rulings]
+  for file in files {
+    input = file else continue
     if output.would_overwrite(options.out.path(), outcomes.keys(), input.path()) {
       fail Failure.bad_input("{input.path()}: the output would overwrite it")
     }

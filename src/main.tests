@@ -494,3 +494,47 @@ test "two inventories that share a folder at once act as if one ran after the ot
     check_concurrent(strict, "studio.json --policy strict.json --out out")
   })
 }
+
+const ruled = "in.json --policy strict.json --rulings rulings.json --out out"
+
+test "a spelling resolves a case, or is named in the case that's left" with scenarios {
+  with_tool(() => {
+    write_file(
+      "in.json",
+      inventory_json.replace("GPL OR MIT", "Expat").replace(`: "GPL"`, `: "v3"`),
+    )
+    write_file(
+      "rulings.json",
+      `
+        {"L-1": {"written": "Expat", "means": "MIT", "reason": "Privileged advice."},
+        "L-2": {"written": "v3", "means": "(GPL)", "reason": "Privileged advice."}}
+        `,
+    )
+    expect run_command(ruled).exit_code == 1
+    expect outputs() is [some(app), none, some(list)]
+      and app.contains("zip\n  (c) Ann\n  License: MIT (text 1)\n")
+      and not app.contains("Privileged")
+      and list == """
+        sdk is blocked by 1 component
+          cc
+            No acceptable choice in "(GPL)". Forbidden: GPL.
+            Read by ruling L-2.
+            Shipped by: the product itself
+
+        """
+  })
+}
+
+test "rulings that can't be read, or would be overwritten, change nothing" with scenarios {
+  with_tool(() => {
+    _ = run_command(lenient)
+    path = "out/" + each("NOTICES-app.txt", "NOTICES-sdk.txt", "UNRESOLVED.txt")
+    write_file(path, "\{}")
+    before = outputs()
+    expect run_command(ruled)
+      == CommandResult { exit_code: 2, stderr: "notices: rulings.json: no such file or folder\n" }
+    expect run_command("{strict} --rulings {path}")
+      == CommandResult { exit_code: 2, stderr: "notices: {path}: the output would overwrite it\n" }
+    expect outputs() == before
+  })
+}

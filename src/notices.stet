@@ -10,8 +10,15 @@ pub type Outcome = ready(Notices) | blocked(List<Case>)
 pub data Notices { credits: List<Credit>, texts: List<Text> }
 
 // A shipped component that can't be credited. `used_by` has the shipped components that bring it
-// along, and `is_direct` says whether the product itself names it.
-pub data Case { name: Line, problem: Problem, is_direct: Bool, used_by: List<Line> }
+// along, and `is_direct` says whether the product itself names it. `read_by` is the ruling that
+// replaced its license field.
+pub data Case {
+  name: Line,
+  problem: Problem,
+  is_direct: Bool,
+  used_by: List<Line>,
+  read_by: Line? = none,
+}
 
 // Whether these are the outcomes of all the inventory's products, each under its own name.
 pub spec fn are_decided(outcomes: Map<ProductName, Outcome>, inputs: Inputs) -> Bool {
@@ -120,6 +127,7 @@ pub fn decide(inputs: Inputs, product: Product) -> Outcome {
         problem,
         is_direct: direct.has(name),
         used_by: users.get(name) else [],
+        read_by: read_by(inputs, name),
       })
 
       continue
@@ -133,6 +141,10 @@ pub fn decide(inputs: Inputs, product: Product) -> Outcome {
   } else {
     :blocked(cases)
   }
+}
+
+fn read_by(inputs: Inputs, name: Line) -> Line? {
+  inputs.reading_of(try inputs.inventory.components.get(name))?.name
 }
 
 // Returns, for each component, which of these bring it along.

@@ -1,0 +1,28 @@
+import ./inventory as inventories
+import ./policy as policies
+import ./rulings as all_rulings
+
+// Each ruling has `why` in place of its reason.
+fn inputs_with(rulings: Str) -> Inputs {
+  policy = policies.parse(`{"prefer": ["MIT", "Zlib"], "forbid": ["GPL"]}`)
+  Inputs {
+    inventory: Inventory { products: Map(), components: Map() },
+    policy,
+    rulings: all_rulings.parse("\{{rulings.replace("why", `"reason": "Checked."`)}}", policy),
+  }
+}
+
+test "a spelling replaces only a whole field that's the same, byte for byte" {
+  inputs = inputs_with(`"L-1": {"written": "Expat", "means": "MIT or Zlib", why}`)
+  expect inputs.license_of(Component { license: "Expat" }) == "MIT or Zlib"
+  license = each("expat", "Expat ", "(Expat)", "Expat OR GPL", "")
+  expect inputs.license_of(Component { license }) == license
+}
+
+test "what a ruling means isn't replaced again" {
+  inputs = inputs_with(`
+    "L-1": {"written": "A", "means": "B", why}, "L-2": {"written": "B", "means": "A", why}
+    `)
+  expect inputs.license_of(Component { license: "A" }) == "B"
+  expect inputs.license_of(Component { license: "B" }) == "A"
+}

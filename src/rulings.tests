@@ -1,0 +1,62 @@
+import ./policy as policies
+
+// Returns why these rulings are refused. Each has `why` in place of its reason.
+fn mistake_in(rulings: Str) -> Text? {
+  policy = policies.parse(`{"prefer": ["MIT"], "forbid": ["GPL"]}`)
+  _ = parse("\{{rulings.replace("why", `"reason": "Checked."`)}}", policy) catch e {
+    return e.message
+  }
+
+  none
+}
+
+test "there may be no rulings" { expect mistake_in("") is none }
+
+test "a ruling that's malformed is refused by name" {
+  rulings = each(
+    `"L-1": {"written": "A", "means": "B"}`,
+    `"L-1": {"means": "B", why}`,
+    `"L-1": {"written": "A", why}`,
+    `"L-1": {"written": "A", "means": "B", "note": "", why}`,
+    `"L-1": {"written": "A", "means": "B", "means": "C", why}`,
+    `"L-1": {"written": "A", "means": "B", why}, "L-1": {"written": "C", "means": "D", why}`,
+    `"L-1": {"written": "A", "means": "B", "reason": " "}`,
+    `"L-1": {"written": "A", "means": "B", "reason": "One.\nTwo."}`,
+    `"L-1\n": {"written": "A", "means": "B", why}`,
+    `"L-1": {"written": null, "means": "B", why}`,
+    `"L-1": "MIT"`,
+  )
+  expect mistake_in(rulings) is some(message) and message.starts_with("L-1")
+}
+
+test "a ruling needs a name" {
+  expect mistake_in(each(`""`, `" "`) + `: {"written": "A", "means": "B", why}`) is some(message)
+    and message.ends_with("its name must be one line, and not blank")
+}
+
+test "what a ruling means has to be readable, but may be forbidden" {
+  expect mistake_in(`"L-1": {"written": "A", "means": "B/C", why}`)
+    == `L-1: can't read "B/C": expected AND or OR at character 2`
+  expect mistake_in(`"L-1": {"written": "A", "means": "", why}`)
+    == `L-1: can't read "": expected a license's name at character 1`
+  expect mistake_in(`"L-1": {"written": "GPLv3", "means": "GPL", why}`) is none
+}
+
+fn spelling_of(written: Str, name: Str = "L-1") -> Text {
+  "\"{name}\": \{\"written\": {json.quote(written)}, \"means\": \"MIT\", why}"
+}
+
+test "a spelling can't stand for a blank license, or a forbidden one" {
+  expect mistake_in(spelling_of(each("", " \n", "\u{feff}")))
+    == "L-1: a blank license needs a finding, which names its component"
+  expect mistake_in(spelling_of(each("gpl", " (gpl)", "MIT OR gpl", "A AND (B OR gpl)")))
+    == "L-1: gpl is forbidden, so it needs a finding, which names its component"
+  expect mistake_in(spelling_of(each("GPL/MIT", "GPL+", "GPL WITH Extra"))) is none
+}
+
+test "two spellings clash only if they're for the same bytes" {
+  first = spelling_of("Apache 2.0")
+  expect mistake_in(first + "," + spelling_of("Apache 2.0", "L-2"))
+    == `L-2: L-1 is already a spelling of "Apache 2.0"`
+  expect mistake_in(first + "," + spelling_of(each("apache 2.0", "Apache 2.0 "), "L-2")) is none
+}
