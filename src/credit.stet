@@ -13,14 +13,17 @@ pub data Terms { key: Key, name: Text, text_at: Size }
 // Why a component can't be credited.
 pub type Problem =
   | not_in_inventory
+  | stale_finding(ruling: Line, made_for: Text, written: Text)
   | no_license
   | unreadable_license(written: Text, reason: Text)
   | no_acceptable_choice(written: Text, forbidden: List<Text>, unlisted: List<Text>)
   | no_text(license: Text)
   | text_not_on_offer(key: Key)  // Probably a typing mistake, which would drop that text.
 
-pub spec fn offer_of(inputs: Inputs, component: Component) -> Offer? {
-  parse_offer(inputs.license_of(component)) catch _ { return none }
+// A component with a stale finding offers nothing.
+pub spec fn offer_of(inputs: Inputs, name: Line, component: Component) -> Offer? {
+  if inputs.stale_finding(name, component) is not none { return none }
+  parse_offer(inputs.license_of(name, component)) catch _ { return none }
 }
 
 spec fn are_exactly(terms: [Terms], keys: Set<Key>) -> Bool {
@@ -44,7 +47,7 @@ pub spec fn Credit.is_right(self, inputs: Inputs, texts: [Text]) -> Bool {
     and @copyrights == component.copyrights
     and are_named_once(@terms)
     and (every terms in @terms { not inputs.policy.forbidden.has(terms.key) })
-    and offer_of(inputs, component) is some(offer)
+    and offer_of(inputs, @name, component) is some(offer)
     and (any chosen: Set<Key> {
       inputs.policy.is_best(chosen, offer) and are_exactly(@terms, chosen)
     })
@@ -61,7 +64,7 @@ pub spec fn Credit.uses_text(self, at: Int) -> Bool {
 
 pub spec fn has_acceptable_choice(inputs: Inputs, name: Line) -> Bool {
   inputs.inventory.components.get(name) is some(component)
-    and offer_of(inputs, component) is some(offer)
+    and offer_of(inputs, name, component) is some(offer)
     and any keys: Set<Key> { inputs.policy.accepts(keys, offer) }
 }
 
@@ -69,7 +72,7 @@ pub spec fn has_acceptable_choice(inputs: Inputs, name: Line) -> Bool {
 // text for a license that it doesn't offer. Its other licenses need none.
 pub spec fn is_in_order(inputs: Inputs, name: Line) -> Bool {
   inputs.inventory.components.get(name) is some(component)
-    and offer_of(inputs, component) is some(offer)
+    and offer_of(inputs, name, component) is some(offer)
     and (every key, _ in component.texts { mentions(offer, key) })
     and any best: Set<Key> {
       inputs.policy.is_best(best, offer)
@@ -91,7 +94,11 @@ pub fn of(inputs: Inputs, name: Line, edit wordings: Wordings) -> Credit fails P
   }
 
   component = inputs.inventory.components.get(name) else fail Problem.not_in_inventory
-  written = inputs.license_of(component)
+  if inputs.stale_finding(name, component) is some(finding) {
+    fail Problem.stale_finding(finding.name, finding.written, component.license)
+  }
+
+  written = inputs.license_of(name, component)
   offer = parse_offer(written) catch e {
     if written.is_blank() { fail Problem.no_license }
     fail Problem.unreadable_license(written, "{e.message} at character {e.offset + 1}")

@@ -1,17 +1,23 @@
 import unicode
 import ./inventory as inventories
 import ./policy as policies
+import ./rulings as all_rulings
 
 const house = `{"prefer": ["MIT", "Zlib", "ISC", "Apache-2.0"], "forbid": ["GPL-3.0"]}`
 const standard_texts = `{"MIT": "mit text", "Zlib": "zlib text", "Apache-2.0": "apache text"}`
 
 // Credits the component that has this JSON, and returns each chosen license with its text.
-fn terms_for(component: Str, name: Line = "lib") -> List<(Text, Text)> {
+fn terms_for(component: Str, name: Line = "lib", rulings: Str = "\{}") -> List<(Text, Text)> {
   inventory = inventories.parse(
     `{"products": {}, "components": {"lib": ` + component + `}, "texts": ` + standard_texts + "}"
   )
   var wordings = Wordings.new()
-  credit = of(Inputs { inventory, policy: policies.parse(house) }, name, edit wordings)
+  policy = policies.parse(house)
+  credit = of(
+    Inputs { inventory, policy, rulings: all_rulings.parse(rulings, policy) },
+    name,
+    edit wordings,
+  )
   credit.terms.map(terms => (terms.name, wordings.texts[terms.text_at]))
 }
 
@@ -99,4 +105,31 @@ test "a text under a misspelled name isn't dropped in silence" {
 
 test "a license that isn't chosen needs no text" {
   expect terms_for(`{"license": "ISC OR MIT"}`) == [("MIT", "mit text")]
+}
+
+// Returns a file of rulings that has one finding for lib.
+fn finding_of(written: Str, means: Str) -> Text {
+  "\{\"L-1\": \{\"component\": \"lib\", \"written\": \"{written}\", \"means\": \"{means}\", \"reason\": \"Checked.\"}}"
+}
+
+test "a finding can supply a missing license, but not a missing entry or a forbidden choice" {
+  expect terms_for("\{}", rulings: finding_of("", "GPL-3.0 OR MIT")) == [("MIT", "mit text")]
+  expect terms_for("\{}", rulings: finding_of("", "GPL-3.0")) fails Problem.no_acceptable_choice(
+    "GPL-3.0",
+    ["GPL-3.0"],
+    [],
+  )
+  expect terms_for(
+    "\{}",
+    "other",
+    finding_of("", "MIT").replace("lib", "other"),
+  ) fails Problem.not_in_inventory
+}
+
+test "a stale finding blocks ahead of any other problem, or of none" {
+  license = each("MIT", "bsd", "", "A/B", "GPL-3.0", "ISC")
+  expect terms_for(
+    "\{\"license\": \"{license}\"}",
+    rulings: finding_of("BSD", "MIT"),
+  ) fails Problem.stale_finding("L-1", "BSD", now) and now == license
 }

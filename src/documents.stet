@@ -145,6 +145,8 @@ pub fn unresolved_text(blocked: Map<Text, List<Case>>) -> Text {
 fn explain(problem: Problem) -> Text {
   match problem {
     :not_in_inventory => "It isn't in the inventory."
+    :stale_finding(ruling, made_for, written) =>
+      "Ruling {ruling} is stale: it was made for {json.quote(made_for)}, not {json.quote(written)}."
     :no_license => "It has no license."
     :unreadable_license(written, reason) =>
       "Can't read the license {json.quote(written)}: {reason}."

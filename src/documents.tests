@@ -92,6 +92,8 @@ test "a problem with a license is explained on one line" {
     == `No acceptable choice in "X OR\nY OR Z". Forbidden: X. Not in the policy: Y, Z.`
   expect explain(:unreadable_license("A/B", "expected AND or OR at character 2"))
     == `Can't read the license "A/B": expected AND or OR at character 2.`
+  expect explain(:stale_finding("L-7", "", "MIT OR\nZlib"))
+    == `Ruling L-7 is stale: it was made for "", not "MIT OR\nZlib".`
   expect explain(:text_not_on_offer("mti"))
     == "It has a text for mti, which isn't one of its licenses."
 }

@@ -14,15 +14,35 @@ fn inputs_with(rulings: Str) -> Inputs {
 
 test "a spelling replaces only a whole field that's the same, byte for byte" {
   inputs = inputs_with(`"L-1": {"written": "Expat", "means": "MIT or Zlib", why}`)
-  expect inputs.license_of(Component { license: "Expat" }) == "MIT or Zlib"
+  expect inputs.license_of("zip", Component { license: "Expat" }) == "MIT or Zlib"
   license = each("expat", "Expat ", "(Expat)", "Expat OR GPL", "")
-  expect inputs.license_of(Component { license }) == license
+  expect inputs.license_of("zip", Component { license }) == license
 }
 
 test "what a ruling means isn't replaced again" {
   inputs = inputs_with(`
     "L-1": {"written": "A", "means": "B", why}, "L-2": {"written": "B", "means": "A", why}
     `)
-  expect inputs.license_of(Component { license: "A" }) == "B"
-  expect inputs.license_of(Component { license: "B" }) == "A"
+  expect inputs.license_of("zip", Component { license: "A" }) == "B"
+  expect inputs.license_of("zip", Component { license: "B" }) == "A"
+}
+
+test "a finding is for its own component, where it overrides a spelling" {
+  inputs = inputs_with(`
+    "L-1": {"component": "zip", "written": "BSD", "means": "Zlib", why},
+    "L-2": {"written": "BSD", "means": "MIT", why}
+    `)
+  expect inputs.license_of("zip", Component { license: "BSD" }) == "Zlib"
+  expect inputs.license_of(each("Zip", "zip ", "font"), Component { license: "BSD" }) == "MIT"
+}
+
+test "a component with a stale finding is read by no ruling" {
+  inputs = inputs_with(`
+    "L-1": {"component": "zip", "written": "", "means": "Zlib", why},
+    "L-2": {"written": "BSD", "means": "MIT", why}
+    `)
+  expect inputs.stale_finding("zip", Component {}) is none
+  changed = Component { license: each("BSD", " ", "Zlib") }
+  expect inputs.stale_finding("zip", changed)?.name == "L-1"
+  expect inputs.reading_of("zip", changed) is none
 }

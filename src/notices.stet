@@ -144,7 +144,7 @@ pub fn decide(inputs: Inputs, product: Product) -> Outcome {
 }
 
 fn read_by(inputs: Inputs, name: Line) -> Line? {
-  inputs.reading_of(try inputs.inventory.components.get(name))?.name
+  inputs.reading_of(name, try inputs.inventory.components.get(name))?.name
 }
 
 // Returns, for each component, which of these bring it along.

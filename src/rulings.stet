@@ -7,20 +7,27 @@ import ./policy { Policy }
 
 pub type Rulings {
   pub readonly spellings: Map<Text, Reading> = Map(),  // By what's written.
+  pub readonly findings: Map<Line, Reading> = Map(),   // By component.
 }
 
-// A ruling that a license field of exactly `written` stands for the expression in `means`.
+// A spelling or a finding: a license field of exactly `written` stands for the one in `means`.
 pub data Reading { name: Line, written: Text, means: Text }
 
 // A ruling as it's given in the file. Its reason isn't kept, so it can't reach any output.
-data Entry is Json { reason: Line, written: Text, means: Text }
+data Entry { reason: Line, component: Line?, written: Text, means: Text }
+
+Entry is Json { null_is_none = false }  // Or a null component would make a finding a spelling.
 
 pub fn Rulings.new() -> Rulings { Rulings {} }
 
 pub fn parse(source: [u8], policy: Policy) -> Rulings {
   var rulings = Rulings.new()
   for name, entry in mistake.decode<Map<Line, Entry>>(source) {
-    rulings.add_spelling(Reading.new(name, entry.written, entry.means), policy)
+    reading = Reading.new(name, entry.written, entry.means)
+    match entry.component {
+      some(component) => rulings.add_finding(component, reading)
+      none => rulings.add_spelling(reading, policy)
+    }
   }
 
   rulings
@@ -56,6 +63,14 @@ fn Rulings.add_spelling(edit self, spelling: Reading, policy: Policy) {
   }
 
   @spellings[spelling.written] = spelling
+}
+
+fn Rulings.add_finding(edit self, component: Line, finding: Reading) {
+  if @findings.get(component) is some(earlier) {
+    fail fault(finding.name, "{earlier.name} is already a finding for {json.quote(component)}")
+  }
+
+  @findings[component] = finding
 }
 
 // Returns the first forbidden license that an expression names, if it can be read.

@@ -24,6 +24,8 @@ test "a ruling that's malformed is refused by name" {
     `"L-1": {"written": "A", "means": "B", "reason": "One.\nTwo."}`,
     `"L-1\n": {"written": "A", "means": "B", why}`,
     `"L-1": {"written": null, "means": "B", why}`,
+    `"L-1": {"component": null, "written": "A", "means": "B", why}`,
+    `"L-1": {"component": "", "written": "A", "means": "B", why}`,
     `"L-1": "MIT"`,
   )
   expect mistake_in(rulings) is some(message) and message.starts_with("L-1")
@@ -59,4 +61,12 @@ test "two spellings clash only if they're for the same bytes" {
   expect mistake_in(first + "," + spelling_of("Apache 2.0", "L-2"))
     == `L-2: L-1 is already a spelling of "Apache 2.0"`
   expect mistake_in(first + "," + spelling_of(each("apache 2.0", "Apache 2.0 "), "L-2")) is none
+}
+
+test "a component has at most one finding, which may be for any field" {
+  first = `"L-1": {"component": "zip", "written": "", "means": "MIT", why}, `
+  expect mistake_in(first + `"L-2": {"component": "zip", "written": "B", "means": "MIT", why}`)
+    == `L-2: L-1 is already a finding for "zip"`
+  expect mistake_in(first + `"L-2": {"component": "Zip", "written": "GPL", "means": "MIT", why}`)
+    is none
 }
