@@ -53,7 +53,7 @@ pub spec fn Credit.is_right(self, inputs: Inputs, texts: [Text]) -> Bool {
     })
     and every terms in @terms {
       terms.text_at < texts.size
-        and text_of(inputs.inventory, component, terms.key) is some(text)
+        and text_of(inputs.inventory, inputs.texts_of(@name, component), terms.key) is some(text)
         and same_words(texts[terms.text_at], text)
     }
 }
@@ -73,10 +73,11 @@ pub spec fn has_acceptable_choice(inputs: Inputs, name: Line) -> Bool {
 pub spec fn is_in_order(inputs: Inputs, name: Line) -> Bool {
   inputs.inventory.components.get(name) is some(component)
     and offer_of(inputs, name, component) is some(offer)
-    and (every key, _ in component.texts { mentions(offer, key) })
+    and (every key, _ in inputs.texts_of(name, component) { mentions(offer, key) })
     and any best: Set<Key> {
-      inputs.policy.is_best(best, offer)
-        and every key in best { text_of(inputs.inventory, component, key) is not none }
+      inputs.policy.is_best(best, offer) and every key in best {
+        text_of(inputs.inventory, inputs.texts_of(name, component), key) is not none
+      }
     }
 }
 
@@ -107,7 +108,8 @@ pub fn of(inputs: Inputs, name: Line, edit wordings: Wordings) -> Credit fails P
   names = offer.names()
   policy = inputs.policy
   chosen = policy.choose(offer) else fail refusal(written, names, policy)
-  for key, _ in component.texts {
+  own_texts = inputs.texts_of(name, component)
+  for key, _ in own_texts {
     if not names.has(key) { fail Problem.text_not_on_offer(key) }
   }
 
@@ -133,7 +135,7 @@ pub fn of(inputs: Inputs, name: Line, edit wordings: Wordings) -> Credit fails P
     invariant every each in terms { each.key == each.name.lower_ascii() }
     invariant every each in terms {
       each.text_at < wordings.texts.size
-        and text_of(inputs.inventory, component, each.key) is some(text)
+        and text_of(inputs.inventory, own_texts, each.key) is some(text)
         and same_words(wordings.texts[each.text_at], text)
     }
 
@@ -141,7 +143,7 @@ pub fn of(inputs: Inputs, name: Line, edit wordings: Wordings) -> Credit fails P
       any each in terms { each.text_at == added }
     }
 
-    text = text_of(inputs.inventory, component, key) else fail Problem.no_text(names[key])
+    text = text_of(inputs.inventory, own_texts, key) else fail Problem.no_text(names[key])
     terms.push(Terms { key, name: names[key], text_at: wordings.add(text) })
   }
 
@@ -151,17 +153,13 @@ pub fn of(inputs: Inputs, name: Line, edit wordings: Wordings) -> Credit fails P
 }
 
 // A component's own text comes before the standard one, and a blank text counts as none.
-fn text_of(inventory: Inventory, component: Component, key: Key) -> Str? {
-  claim match component.texts.get(key) else inventory.texts.get(key) {
+fn text_of(inventory: Inventory, own_texts: Map<Key, Str>, key: Key) -> Str? {
+  claim match own_texts.get(key) else inventory.texts.get(key) {
     some(given) if not looks_blank(given) => result == given
     else => result is none
   }
 
-  text: Str = if component.texts.has(key) {
-    component.texts[key]
-  } else {
-    try inventory.texts.get(key)
-  }
+  text: Str = if own_texts.has(key) { own_texts[key] } else { try inventory.texts.get(key) }
 
   if looks_blank(text) { none } else { text }
 }

@@ -86,7 +86,7 @@ test "a text, a name or a copyright line is blank just when a reader would see n
     text = " {c}\t{c}"
     is_seen = not unseen.has(code)
     inventory.texts["mit"] = text
-    expect text_of(inventory, Component {}, "mit") == if is_seen { text } else { none }
+    expect text_of(inventory, Map(), "mit") == if is_seen { text } else { none }
     expect (Line.of(text) is not none) == is_seen
     expect (inventories.ProductName.of(text) is not none) == (is_seen and c is not '/' | '\\')
   }
@@ -132,4 +132,32 @@ test "a stale finding blocks ahead of any other problem, or of none" {
     "\{\"license\": \"{license}\"}",
     rulings: finding_of("BSD", "MIT"),
   ) fails Problem.stale_finding("L-1", "BSD", now) and now == license
+}
+
+test "a component's own text moves to the license that its field means" {
+  (written, means) = each(("Expat", "MIT"), ("EXPAT", "MIT"), ("(Expat)", "(MIT)"))
+  component = "\{\"license\": \"{written}\", \"texts\": \{\"expat\": \"own\"}}"
+  expect terms_for(component, rulings: finding_of(written, means)) == [("MIT", "own")]
+}
+
+test "a text that doesn't move blocks, and isn't passed off as another license's" {
+  (written, means, filed_under) = each(
+    ("GPL-3.0", "MIT", "gpl-3.0"),
+    ("Zlib", "MIT", "zlib"),
+    ("Expat", "MIT OR Zlib", "expat"),
+    ("Expat OR Odd", "MIT", "expat"),
+    ("Expat", "MIT", "odd"),
+  )
+  component = "\{\"license\": \"{written}\", \"texts\": \{\"{filed_under}\": \"own\"}}"
+  expect terms_for(component, rulings: finding_of(written, means)) fails Problem.text_not_on_offer(
+    key
+  ) and key == filed_under
+}
+
+test "a text doesn't move over another, and a blank one isn't dropped" {
+  rulings = finding_of("Expat", "MIT")
+  both = `{"license": "Expat", "texts": {"Expat": "own", "MIT": ` + each(`"other"`, `""`) + "}}"
+  expect terms_for(both, rulings: rulings) fails Problem.text_not_on_offer("expat")
+  blank = `{"license": "Expat", "texts": {"Expat": " "}}`
+  expect terms_for(blank, rulings: rulings) fails Problem.no_text("MIT")
 }

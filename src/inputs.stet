@@ -1,5 +1,6 @@
 // All that a run decides by, and what the rulings make of each component.
 import ./inventory { Component, Inventory, Line }
+import ./license { Key, parse_offer }
 import ./policy { Policy }
 import ./rulings { Reading, Rulings }
 
@@ -21,4 +22,34 @@ pub fn Inputs.reading_of(self, name: Line, component: Component) -> read Reading
 // Returns the expression that a component's licenses are chosen from.
 pub fn Inputs.license_of(self, name: Line, component: Component) -> Str {
   if @reading_of(name, component) is some(reading) { reading.means } else { component.license }
+}
+
+// Returns a component's own texts, by the licenses that they now stand for.
+pub fn Inputs.texts_of(self, name: Line, component: Component) -> Map<Key, Str> {
+  renamed = @renamed_text(name, component)
+  var texts = Map<Key, Str>()
+  for key, text in component.texts {
+    if renamed is some((written, means)) and key == written {
+      texts[means] = text
+    } else {
+      texts[key] = text
+    }
+  }
+
+  texts
+}
+
+// Returns the license that a component's own text moves from, and the one that it moves to. A text
+// for a license that the policy lists is taken to be that license's, so it never moves.
+fn Inputs.renamed_text(self, name: Line, component: Component) -> (Key, Key)? {
+  reading = try @reading_of(name, component)
+  written = try only_license(reading.written)
+  means = try only_license(reading.means)
+  is_listed = @policy.ranks.has(written) or @policy.forbidden.has(written)
+  if is_listed or component.texts.has(means) { none } else { (written, means) }
+}
+
+fn only_license(expression: Str) -> Key? {
+  offer = parse_offer(expression) catch _ { return none }
+  if offer is :single(license) { license.key } else { none }
 }
