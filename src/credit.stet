@@ -42,14 +42,15 @@ spec fn are_named_once(terms: [Terms]) -> Bool {
 
 // Whether this credit has all of its component's copyright lines, the best acceptable choice of its
 // licenses and no forbidden one, and points to the words of each license's text.
-pub spec fn Credit.is_right(self, inputs: Inputs, texts: [Text]) -> Bool {
+pub spec fn Credit.is_right(self, inputs: Inputs, product: Str, texts: [Text]) -> Bool {
   inputs.inventory.components.get(@name) is some(component)
     and @copyrights == component.copyrights
     and are_named_once(@terms)
     and (every terms in @terms { not inputs.policy.forbidden.has(terms.key) })
     and offer_of(inputs, @name, component) is some(offer)
     and (any chosen: Set<Key> {
-      inputs.policy.is_best(chosen, offer) and are_exactly(@terms, chosen)
+      inputs.policy_for(product, @name, component).is_best(chosen, offer)
+        and are_exactly(@terms, chosen)
     })
     and every terms in @terms {
       terms.text_at < texts.size
@@ -62,33 +63,36 @@ pub spec fn Credit.uses_text(self, at: Int) -> Bool {
   any terms in @terms { terms.text_at == at }
 }
 
-pub spec fn has_acceptable_choice(inputs: Inputs, name: Line) -> Bool {
+pub spec fn has_acceptable_choice(inputs: Inputs, product: Str, name: Line) -> Bool {
   inputs.inventory.components.get(name) is some(component)
     and offer_of(inputs, name, component) is some(offer)
-    and any keys: Set<Key> { inputs.policy.accepts(keys, offer) }
+    and any keys: Set<Key> {
+      inputs.policy_for(product, name, component).accepts(keys, offer)
+    }
 }
 
 // Whether a component has an acceptable choice, a text for each license of the best one, and no
 // text for a license that it doesn't offer. Its other licenses need none.
-pub spec fn is_in_order(inputs: Inputs, name: Line) -> Bool {
+pub spec fn is_in_order(inputs: Inputs, product: Str, name: Line) -> Bool {
   inputs.inventory.components.get(name) is some(component)
     and offer_of(inputs, name, component) is some(offer)
     and (every key, _ in inputs.texts_of(name, component) { mentions(offer, key) })
     and any best: Set<Key> {
-      inputs.policy.is_best(best, offer) and every key in best {
+      inputs.policy_for(product, name, component).is_best(best, offer) and every key in best {
         text_of(inputs.inventory, inputs.texts_of(name, component), key) is not none
       }
     }
 }
 
 // Credits a component, and adds the texts that it needs to `wordings`.
-pub fn of(inputs: Inputs, name: Line, edit wordings: Wordings) -> Credit fails Problem {
+pub fn of(inputs: Inputs, product: Str, name: Line, edit wordings: Wordings) -> Credit
+    fails Problem {
   claim if succeeds {
-    result.name == name and result.is_right(inputs, wordings.texts)
+    result.name == name and result.is_right(inputs, product, wordings.texts)
   }
 
-  claim if not has_acceptable_choice(inputs, name) { fails }
-  claim succeeds == is_in_order(inputs, name)
+  claim if not has_acceptable_choice(inputs, product, name) { fails }
+  claim succeeds == is_in_order(inputs, product, name)
   claim (old wordings.texts).is_prefix_of(wordings.texts)
   claim if succeeds {
     every added in (old wordings.texts).size..wordings.texts.size { result.uses_text(added) }
@@ -106,7 +110,7 @@ pub fn of(inputs: Inputs, name: Line, edit wordings: Wordings) -> Credit fails P
   }
 
   names = offer.names()
-  policy = inputs.policy
+  policy = inputs.policy_for(product, name, component)
   chosen = policy.choose(offer) else fail refusal(written, names, policy)
   own_texts = inputs.texts_of(name, component)
   for key, _ in own_texts {

@@ -13,11 +13,13 @@ fn terms_for(component: Str, name: Line = "lib", rulings: Str = "\{}") -> List<(
   )
   var wordings = Wordings.new()
   policy = policies.parse(house)
-  credit = of(
-    Inputs { inventory, policy, rulings: all_rulings.parse(rulings, policy) },
-    name,
-    edit wordings,
-  )
+  inputs = Inputs {
+    inventory,
+    policy: Frozen.of(policy),
+    rulings: all_rulings.parse(rulings, policy),
+  }
+
+  credit = of(inputs, "app", name, edit wordings)
   credit.terms.map(terms => (terms.name, wordings.texts[terms.text_at]))
 }
 
@@ -160,4 +162,15 @@ test "a text doesn't move over another, and a blank one isn't dropped" {
   expect terms_for(both, rulings: rulings) fails Problem.text_not_on_offer("expat")
   blank = `{"license": "Expat", "texts": {"Expat": " "}}`
   expect terms_for(blank, rulings: rulings) fails Problem.no_text("MIT")
+}
+
+test "a license that's allowed isn't said to stand in the way" {
+  rulings = `
+    {"L-1": {"component": "lib", "written": "OFL AND Odd", "allow": "OFL", "products": ["app"],
+    "reason": "Checked."}}
+    `
+  expect terms_for(
+    `{"license": "OFL AND Odd"}`,
+    rulings: rulings,
+  ) fails Problem.no_acceptable_choice(_, [], ["Odd"])
 }

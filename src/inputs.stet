@@ -4,7 +4,8 @@ import ./license { Key, parse_offer }
 import ./policy { Policy }
 import ./rulings { Reading, Rulings }
 
-pub data Inputs { inventory: Inventory, policy: Policy, rulings: Rulings = Rulings.new() }
+// The policy is shared, so that it's only copied for a component that has an exception.
+pub data Inputs { inventory: Inventory, policy: Frozen<Policy>, rulings: Rulings = Rulings.new() }
 
 // Returns a component's finding, if that was made for another license field than it has now.
 pub fn Inputs.stale_finding(self, name: Line, component: Component) -> read Reading? {
@@ -52,4 +53,34 @@ fn Inputs.renamed_text(self, name: Line, component: Component) -> (Key, Key)? {
 fn only_license(expression: Str) -> Key? {
   offer = parse_offer(expression) catch _ { return none }
   if offer is :single(license) { license.key } else { none }
+}
+
+// Returns the name of each exception that applies to a component in a product, in file order, by
+// the license that it allows.
+pub fn Inputs.exceptions_for(
+  self,
+  product: Str,
+  name: Line,
+  component: Component,
+) -> Map<Key, Line> {
+  var applying = Map<Key, Line>()
+  if @stale_finding(name, component) is none and @rulings.exceptions.get(name) is some(exceptions) {
+    for key, exception in exceptions {
+      if exception.written == component.license and exception.products.has(product) {
+        applying[key] = exception.name
+      }
+    }
+  }
+
+  applying
+}
+
+// Returns the policy that chooses a component's licenses in a product.
+pub fn Inputs.policy_for(self, product: Str, name: Line, component: Component) -> Frozen<Policy> {
+  var policy = copy @policy
+  for key, _ in @exceptions_for(product, name, component) {
+    policy.edit_value(extended => extended.allow(key))
+  }
+
+  policy
 }

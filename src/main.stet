@@ -49,10 +49,14 @@ fn run(options: Options) -> Report {
     any inventories.parse returned parsed {
       any policies.parse returned house {
         if options.rulings is none {
-          are_decided(written, Inputs { inventory: parsed, policy: house })
+          are_decided(written, Inputs { inventory: parsed, policy: Frozen.of(house) })
         } else {
           any all_rulings.parse returned recorded {
-            are_decided(written, Inputs { inventory: parsed, policy: house, rulings: recorded })
+            are_decided(written, Inputs {
+              inventory: parsed,
+              policy: Frozen.of(house),
+              rulings: recorded,
+            })
           }
         }
       }
@@ -73,7 +77,7 @@ fn run(options: Options) -> Report {
     Rulings.new()
   }
 
-  outcomes = notices.decide_all(Inputs { inventory, policy, rulings })
+  outcomes = notices.decide_all(Inputs { inventory, policy: Frozen.of(policy), rulings })
   leftovers = save(options, outcomes) catch io.Error(e) {
     fail Failure.write_failed("the output is incomplete: {e.unquoted()}")
   }

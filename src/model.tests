@@ -399,7 +399,11 @@ test "a product's file, or what blocks it, matches the model" {
     world = random_world(edit rng)
     inventory = inventories.parse(world.inventory_json())
     policy = policies.parse(world.policy_json())
-    match notices.decide(Inputs { inventory, policy }, inventory.products["sdk"]) {
+    match notices.decide(
+      Inputs { inventory, policy: Frozen.of(policy) },
+      "sdk",
+      inventory.products["sdk"],
+    ) {
       :ready(ready) => {
         expect world.expected_cases(0) is none
         expect documents.notices_text("sdk", ready) == world.expected_file(0)

@@ -24,7 +24,7 @@ pub data Case {
 pub spec fn are_decided(outcomes: Map<ProductName, Outcome>, inputs: Inputs) -> Bool {
   (every name, _ in outcomes { inputs.inventory.products.has(name) })
     and every name, product in inputs.inventory.products {
-      outcomes.get(name) is some(outcome) and identical(outcome, decide(inputs, product))
+      outcomes.get(name) is some(outcome) and identical(outcome, decide(inputs, name, product))
     }
 }
 
@@ -32,11 +32,11 @@ pub fn decide_all(inputs: Inputs) -> Map<ProductName, Outcome> {
   claim are_decided(result, inputs)
 
   var outcomes = Map<ProductName, Outcome>()
-  for name, product in inputs.inventory.products { outcomes[name] = decide(inputs, product) }
+  for name, product in inputs.inventory.products { outcomes[name] = decide(inputs, name, product) }
   outcomes
 }
 
-pub fn decide(inputs: Inputs, product: Product) -> Outcome {
+pub fn decide(inputs: Inputs, product_name: Str, product: Product) -> Outcome {
   // Every shipped component is credited exactly once and in full, and nothing else is.
   claim if result is :ready(notices) {
     every name in inputs.inventory.shipped(product) {
@@ -46,7 +46,8 @@ pub fn decide(inputs: Inputs, product: Product) -> Outcome {
 
   claim if result is :ready(notices) {
     every each in notices.credits {
-      inputs.inventory.shipped(product).has(each.name) and each.is_right(inputs, notices.texts)
+      inputs.inventory.shipped(product).has(each.name)
+        and each.is_right(inputs, product_name, notices.texts)
     }
   }
 
@@ -75,20 +76,21 @@ pub fn decide(inputs: Inputs, product: Product) -> Outcome {
 
   // A shipped component with no acceptable choice blocks the product, and is reported.
   claim every name in inputs.inventory.shipped(product) {
-    has_acceptable_choice(inputs, name)
+    has_acceptable_choice(inputs, product_name, name)
       or (result is :blocked(cases) and any case in cases { case.name == name })
   }
 
   // So does one with any other problem, such as no text for a chosen license.
   claim every name in inputs.inventory.shipped(product) {
-    is_in_order(inputs, name)
+    is_in_order(inputs, product_name, name)
       or (result is :blocked(cases) and any case in cases { case.name == name })
   }
 
   // Only a shipped component with a real problem can block a product.
   claim if result is :blocked(cases) {
     cases.size > 0 and every case in cases {
-      inputs.inventory.shipped(product).has(case.name) and not is_in_order(inputs, case.name)
+      inputs.inventory.shipped(product).has(case.name)
+        and not is_in_order(inputs, product_name, case.name)
     }
   }
 
@@ -112,16 +114,16 @@ pub fn decide(inputs: Inputs, product: Product) -> Outcome {
       }
     }
 
-    invariant every each in credits { each.is_right(inputs, wordings.texts) }
+    invariant every each in credits { each.is_right(inputs, product_name, wordings.texts) }
     invariant every case in cases {
-      shipped.has(case.name) and not is_in_order(inputs, case.name)
+      shipped.has(case.name) and not is_in_order(inputs, product_name, case.name)
     }
 
     invariant every i in 0..at {
-      is_in_order(inputs, names[i]) or any case in cases { case.name == names[i] }
+      is_in_order(inputs, product_name, names[i]) or any case in cases { case.name == names[i] }
     }
 
-    found = credit.of(inputs, name, edit wordings) catch problem {
+    found = credit.of(inputs, product_name, name, edit wordings) catch problem {
       cases.push(Case {
         name,
         problem,

@@ -16,7 +16,7 @@ fn outcome_for(ships: List<Line>) -> Outcome {
     `{"products": {}, "texts": {"MIT": "Use it."}, "components": {` + components + "}}"
   )
   policy = policies.parse(`{"prefer": ["MIT"], "forbid": ["GPL"]}`)
-  decide(Inputs { inventory, policy }, Product { ships })
+  decide(Inputs { inventory, policy: Frozen.of(policy) }, "app", Product { ships })
 }
 
 test "each shipped component is credited once, in order of name, and texts are shared" {
@@ -63,7 +63,7 @@ fn shared_by(product_count: Int, text_for: fn(Int) -> Text) -> Inventory {
 
 test "40 products whose files come to 8 MB are decided in 24 MB" {
   inventory = shared_by(40, at => "Copyright {at} " + "word ".repeat(400))
-  inputs = Inputs { inventory, policy: policies.parse(`{"prefer": ["MIT"]}`) }
+  inputs = Inputs { inventory, policy: Frozen.of(policies.parse(`{"prefer": ["MIT"]}`)) }
   limits = tasks.Limits { memory: 24 << 20 }
   expect tasks.isolated(limits: limits, () => decide_all(inputs).size) == 40
 }
@@ -73,8 +73,8 @@ test "a decided product holds little more than its file will, however its texts 
   wording_count = each(1, 10, 100)  // The texts of one wording differ in spacing.
   inventory =
     shared_by(60, at => "{at % wording_count}{" ".repeat(at + 1)}{word.repeat(2000 / word.size)}")
-  inputs = Inputs { inventory, policy: policies.parse(`{"prefer": ["MIT"]}`) }
-  :ready(one) = decide(inputs, inputs.inventory.products["p0"]) else panic("it was blocked")
+  inputs = Inputs { inventory, policy: Frozen.of(policies.parse(`{"prefer": ["MIT"]}`)) }
+  :ready(one) = decide(inputs, "p0", inputs.inventory.products["p0"]) else panic("it was blocked")
   all_files = 60 * documents.notices_text("p0", one).size
 
   // The 8 MB are for the credits, and for work on one product at a time.

@@ -9,7 +9,8 @@ pub type Policy {
 }
   claim every key, _ in @ranks { not @forbidden.has(key) }
 
-  // There are no ties.
+  // There are no ties, even with a license that's added at the end.
+  claim every _, rank in @ranks { rank < @ranks.size }
   claim every key, rank in @ranks {
     every other, other_rank in @ranks { key == other or rank != other_rank }
   }
@@ -57,6 +58,11 @@ fn Policy.new(prefer: [License], forbid: [License]) -> Policy {
   }
 
   Policy { ranks, forbidden }
+}
+
+// Makes a license acceptable, after all the others. One that's already listed stays as it is.
+pub fn Policy.allow(edit self, key: Key) {
+  if not @ranks.has(key) and not @forbidden.has(key) { @ranks[key] = @ranks.size }
 }
 
 // Whether these licenses are all acceptable, and are together enough for the offer.

@@ -1,20 +1,32 @@
 // The recorded decisions that resolve cases, and reading them from their file.
 import json { Json }
 import ./inventory { Line, looks_blank }
-import ./license { parse_offer }
+import ./license { Key, parse_license, parse_offer }
 import ./mistake { Mistake }
 import ./policy { Policy }
 
 pub type Rulings {
   pub readonly spellings: Map<Text, Reading> = Map(),  // By what's written.
   pub readonly findings: Map<Line, Reading> = Map(),   // By component.
+
+  // By component, and then in file order by the license that each allows.
+  pub readonly exceptions: Map<Line, Map<Key, Exception>> = Map(),
 }
 
 // A spelling or a finding: a license field of exactly `written` stands for the one in `means`.
 pub data Reading { name: Line, written: Text, means: Text }
 
+pub data Exception { name: Line, written: Text, products: Set<Line> }
+
 // A ruling as it's given in the file. Its reason isn't kept, so it can't reach any output.
-data Entry { reason: Line, component: Line?, written: Text, means: Text }
+data Entry {
+  reason: Line,
+  component: Line?,
+  written: Text,
+  means: Text?,
+  allow: Text?,
+  products: List<Line>?,
+}
 
 Entry is Json { null_is_none = false }  // Or a null component would make a finding a spelling.
 
@@ -23,10 +35,16 @@ pub fn Rulings.new() -> Rulings { Rulings {} }
 pub fn parse(source: [u8], policy: Policy) -> Rulings {
   var rulings = Rulings.new()
   for name, entry in mistake.decode<Map<Line, Entry>>(source) {
-    reading = Reading.new(name, entry.written, entry.means)
-    match entry.component {
-      some(component) => rulings.add_finding(component, reading)
-      none => rulings.add_spelling(reading, policy)
+    match (entry.component, entry.means, entry.allow, entry.products) {
+      (none, some(means), none, none) =>
+        rulings.add_spelling(Reading.new(name, entry.written, means), policy)
+      (some(component), some(means), none, none) =>
+        rulings.add_finding(component, Reading.new(name, entry.written, means))
+      (some(component), none, some(allow), some(products)) => {
+        exception = Exception { name, written: entry.written, products: Set.of(products) }
+        rulings.add_exception(component, allow, exception, policy)
+      }
+      else => fail fault(name, "expected either means, or else component, allow and products")
     }
   }
 
@@ -71,6 +89,32 @@ fn Rulings.add_finding(edit self, component: Line, finding: Reading) {
   }
 
   @findings[component] = finding
+}
+
+fn Rulings.add_exception(
+  edit self,
+  component: Line,
+  allow: Str,
+  exception: Exception,
+  policy: Policy,
+) {
+  license = parse_license(allow)
+    else fail fault(exception.name, "{json.quote(allow)} isn't the name of one license")
+  if policy.forbidden.has(license.key) {
+    fail fault(exception.name, "{license.name} is forbidden, so it can't be allowed")
+  }
+
+  if exception.products.is_empty() { fail fault(exception.name, "it names no products") }
+
+  edit by_license = @exceptions.get_or_insert(component, Map())
+  if by_license.get(license.key) is some(earlier) {
+    fail fault(
+      exception.name,
+      "{earlier.name} already allows {license.name} for {json.quote(component)}",
+    )
+  }
+
+  by_license[license.key] = exception
 }
 
 // Returns the first forbidden license that an expression names, if it can be read.

@@ -70,3 +70,38 @@ test "a component has at most one finding, which may be for any field" {
   expect mistake_in(first + `"L-2": {"component": "Zip", "written": "GPL", "means": "MIT", why}`)
     is none
 }
+
+fn exception_of(allow: Str, products: Str = `["app"]`) -> Text {
+  `"L-1": {"component": "font", "written": "A", why, "allow": `
+    + "\"{allow}\", \"products\": {products}}"
+}
+
+test "a ruling has the fields of just one kind" {
+  fields: List<Text> = [`"component": "zip"`, `"means": "B"`, `"allow": "B"`, `"products": ["app"]`]
+  given = fields.filter(_ => each(false, true))
+  is_one_kind = [[1], [0, 1], [0, 2, 3]].any(kind => given == kind.map(at => copy fields[at]))
+  expect mistake_in(`"L-1": {` + (given + [`"written": "A", why}`]).join(", "))
+    == if is_one_kind {
+      none
+    } else {
+      "L-1: expected either means, or else component, allow and products"
+    }
+}
+
+test "an exception allows one license that isn't forbidden, in some product" {
+  expect mistake_in(exception_of(each("OFL", "mit", "GPL WITH Extra"), `["a/b", "a/b"]`)) is none
+  expect mistake_in(exception_of(" gpl")) == "L-1: gpl is forbidden, so it can't be allowed"
+  allow = each("", "A OR B", "(A)", "Apache 2.0")
+  expect mistake_in(exception_of(allow)) == "L-1: \"{allow}\" isn't the name of one license"
+  expect mistake_in(exception_of("OFL", "[]")) == "L-1: it names no products"
+  expect mistake_in(exception_of("OFL", `[" "]`))
+    == "L-1.products[0]: line 1: must be one line, and not blank"
+}
+
+test "a component has at most one exception for a license" {
+  second =
+    `, "L-2": {"component": "font", "written": "B", "allow": "ofl", "products": ["sdk"], why}`
+  expect mistake_in(exception_of("OFL") + second) == `L-2: L-1 already allows ofl for "font"`
+  expect mistake_in(exception_of("MPL") + second) is none
+  expect mistake_in(exception_of("OFL") + second.replace("font", "icons")) is none
+}
