@@ -5,12 +5,13 @@ import cli
 import io
 import system
 import ./inputs { Inputs }
-import ./inventory as inventories { ProductName }
+import ./inventory as inventories { Line, ProductName }
 import ./mistake { Mistake }
 import ./notices { Outcome, are_decided }
 import ./output
 import ./policy as policies
 import ./rulings as all_rulings { Rulings }
+import ./usage { Usage }
 
 // Writes a third-party notices file for each product, and a list of unresolved cases.
 data Options {
@@ -31,7 +32,7 @@ Options is cli.Cli {
 type Failure = bad_input(Text) | write_failed(Text)
 
 // What a finished run did. `leftovers` has the former products whose files it removed.
-data Report { outcomes: Map<ProductName, Outcome>, leftovers: List<Text> }
+data Report { outcomes: Map<ProductName, Outcome>, leftovers: List<Text>, usages: Map<Line, Usage> }
 
 // Files only change by `output.write`, and only `run` calls that, so their claims cover every
 // change.
@@ -77,12 +78,14 @@ fn run(options: Options) -> Report {
     Rulings.new()
   }
 
-  outcomes = notices.decide_all(Inputs { inventory, policy: Frozen.of(policy), rulings })
+  inputs = Inputs { inventory, policy: Frozen.of(policy), rulings }
+  outcomes = notices.decide_all(inputs)
+  usages = usage.of_rulings(inputs)
   leftovers = save(options, outcomes) catch io.Error(e) {
     fail Failure.write_failed("the output is incomplete: {e.unquoted()}")
   }
 
-  Report { outcomes, leftovers }
+  Report { outcomes, leftovers, usages }
 }
 
 fn save(options: Options, outcomes: Map<ProductName, Outcome>) -> List<Text> {
@@ -104,6 +107,14 @@ fn summary(product: ProductName, outcome: Outcome) -> Text {
   }
 }
 
+fn describe(how: Usage) -> Text {
+  match how {
+    :used(products) => "used in {products.join(", ")}"
+    :stale => "stale"
+    :unused => "unused"
+  }
+}
+
 // Prints the message on standard error, with any control characters escaped, and returns the code.
 fn report_error(exit_code: u8, message: Str) -> u8 {
   io.report(exit_code, "notices: {system.unquoted_line(message)}")
@@ -119,7 +130,7 @@ fn main() -> u8 {
   }
 
   options = cli.read<Options>("notices", reject_repeats: true) catch e { return cli.report(e) }
-  Report { outcomes, leftovers } = run(options) catch failure {
+  Report { outcomes, leftovers, usages } = run(options) catch failure {
     return match failure {
       :bad_input(message) => report_error(2, message)
       :write_failed(message) => report_error(3, message)
@@ -130,6 +141,8 @@ fn main() -> u8 {
   for product in leftovers {
     Console.print("{product}: not in the inventory, removed {output.notices_name(product)}")
   }
+
+  for ruling, how in usages { Console.print("ruling {ruling}: {describe(how)}") }
 
   if outcomes.any((_, outcome) => outcome is :blocked(_)) { 1 } else { 0 }
 }

@@ -538,3 +538,260 @@ test "rulings that can't be read, or would be overwritten, change nothing" with 
     expect outputs() == before
   })
 }
+
+// Each ruling has `why` in place of its reason.
+fn write_case(products: Str, components: Str, rulings: Str) {
+  texts = `
+    "MIT": "Permission is granted.", "BSD-3-Clause": "Redistribution is permitted.",
+    "Apache-2.0": "Licensed under Apache.", "OFL-1.1": "Fonts may be shared.",
+    "MPL-2.0": "Covered software."
+    `
+  write_file(
+    "in.json",
+    "\{\"products\": \{{products}}, \"components\": \{{components}}, \"texts\": \{{texts}}}",
+  )
+  write_file(
+    "strict.json",
+    `{"prefer": ["MIT", "BSD-3-Clause", "Apache-2.0"], "forbid": ["GPL-3.0-only"]}`,
+  )
+  write_file("rulings.json", "\{{rulings.replace("why", `"reason": "Checked."`)}}")
+}
+
+// Returns the first license that a product's file gives for a component.
+fn credited_under(product: Str, component: Str) -> Text? {
+  page = try read_file("out/NOTICES-{product}.txt")
+  entry = try page.cut_text("\n\n{component}\n").1
+  (try entry.cut_text("  License: ").1).cut(' ').0
+}
+
+test "spellings and findings are reported in file order, with products in inventory order"
+    with scenarios {
+  with_tool(() => {
+    write_case(
+      `
+        "sdk": {"ships": ["http"]},
+        "desktop": {"ships": ["http", "zip", "bare"]}
+        `,
+      `
+        "http": {"license": "Apache 2.0"},
+        "zip": {"license": "BSD", "copyrights": ["Copyright 2020 Ann Lee"],
+          "texts": {"BSD": "Ann Lee permits redistribution."}},
+        "bare": {"copyrights": ["Copyright 2021 Bo Chen"]}
+        `,
+      `
+        "apache": {"written": "Apache 2.0", "means": "Apache-2.0", why},
+        "bsd": {"written": "BSD", "means": "MIT", why},
+        "L-7": {"component": "zip", "written": "BSD", "means": "BSD-3-Clause", why},
+        "L-2": {"component": "bare", "written": "", "means": "MIT", why},
+        "L-9": {"component": "gone", "written": "", "means": "MIT", why}
+        `,
+    )
+    expect run_command(ruled) == CommandResult {
+      stdout: """
+        sdk: credited 1 component in NOTICES-sdk.txt
+        desktop: credited 3 components in NOTICES-desktop.txt
+        ruling apache: used in sdk, desktop
+        ruling bsd: unused
+        ruling L-7: used in desktop
+        ruling L-2: used in desktop
+        ruling L-9: unused
+
+        """,
+    }
+
+    expect ["http", "bare", "zip"].map(name => credited_under("desktop", name))
+      == ["Apache-2.0", "MIT", "BSD-3-Clause"]
+    expect read_file("out/NOTICES-desktop.txt") is some(page)
+      and page.ends_with("\n\nAnn Lee permits redistribution.\n")
+      and not page.contains("Redistribution is permitted.")
+  })
+}
+
+test "an exception is used only where it's needed, even in a product that's blocked"
+    with scenarios {
+  with_tool(() => {
+    write_case(
+      `
+        "desktop": {"ships": ["font", "dual"]},
+        "sdk": {"ships": ["font"]},
+        "web": {"ships": ["font", "icons"]}
+        `,
+      `
+        "font": {"license": "OFL-1.1"},
+        "icons": {"license": "OFL-1.1"},
+        "dual": {"license": "MPL-2.0 OR MIT"}
+        `,
+      `
+        "fonts": {"component": "font", "written": "OFL-1.1", "allow": "ofl-1.1",
+          "products": ["web", "desktop", "mobile"], why},
+        "mpl": {"component": "dual", "written": "MPL-2.0 OR MIT", "allow": "MPL-2.0",
+          "products": ["desktop"], why}
+        `,
+    )
+    expect run_command(ruled) == CommandResult {
+      exit_code: 1,
+      stdout: """
+        desktop: credited 2 components in NOTICES-desktop.txt
+        sdk: BLOCKED by 1 component, see UNRESOLVED.txt
+        web: BLOCKED by 1 component, see UNRESOLVED.txt
+        ruling fonts: used in desktop, web
+        ruling mpl: unused
+
+        """,
+    }
+
+    expect ["font", "dual"].map(name => credited_under("desktop", name)) == ["OFL-1.1", "MIT"]
+  })
+}
+
+test "a stale finding blocks what ships it, and a stale exception only lapses" with scenarios {
+  with_tool(() => {
+    write_case(
+      `
+        "desktop": {"ships": ["zip"]},
+        "sdk": {"ships": ["font"], "builds_with": ["packer"]}
+        `,
+      `
+        "zip": {"license": "MIT"},
+        "font": {"license": "MIT"},
+        "packer": {"license": "GPL-3.0-only"}
+        `,
+      `
+        "L-7": {"component": "zip", "written": "BSD", "means": "BSD-3-Clause", why},
+        "fonts": {"component": "font", "written": "OFL-1.1", "allow": "OFL-1.1",
+          "products": ["sdk"], why},
+        "L-8": {"component": "packer", "written": "", "means": "MIT", why}
+        `,
+    )
+    write_file("out/NOTICES-old.txt", old_notices("old"))
+    write_file("out/NOTICES-desktop.txt", old_notices("desktop"))
+    expect run_command(ruled) == CommandResult {
+      exit_code: 1,
+      stdout: """
+        desktop: BLOCKED by 1 component, see UNRESOLVED.txt
+        sdk: credited 1 component in NOTICES-sdk.txt
+        old: not in the inventory, removed NOTICES-old.txt
+        ruling L-7: stale
+        ruling fonts: stale
+        ruling L-8: stale
+
+        """,
+    }
+
+    expect io.list_names("out") == ["NOTICES-sdk.txt", "UNRESOLVED.txt"]
+    expect read_file("out/UNRESOLVED.txt") == """
+      desktop is blocked by 1 component
+        zip
+          Ruling L-7 is stale: it was made for "BSD", not "MIT".
+          Shipped by: the product itself
+
+      """
+  })
+}
+
+test "a ruling that's used needn't resolve its case" with scenarios {
+  with_tool(() => {
+    write_case(
+      `
+        "a": {"ships": ["gpl"]},
+        "b": {"ships": ["chain"]},
+        "c": {"ships": ["lower"]},
+        "d": {"ships": ["bought"]},
+        "e": {"ships": ["texted"]}
+        `,
+      `
+        "gpl": {"license": "GPLv3"},
+        "chain": {"license": "Expat License"},
+        "lower": {"license": "apache 2.0"},
+        "bought": {"license": "GPL-3.0-only"},
+        "texted": {"license": "GPL-3.0-only", "texts": {"GPL-3.0-only": "Copyleft."}}
+        `,
+      `
+        "gpl": {"written": "GPLv3", "means": "GPL-3.0-only", why},
+        "long": {"written": "Expat License", "means": "Expat", why},
+        "short": {"written": "Expat", "means": "MIT", why},
+        "apache": {"written": "Apache 2.0", "means": "Apache-2.0", why},
+        "L-3": {"component": "bought", "written": "GPL-3.0-only",
+          "means": "GPL-3.0-only OR MIT", why},
+        "L-4": {"component": "texted", "written": "GPL-3.0-only", "means": "MIT", why}
+        `,
+    )
+    expect run_command(ruled) == CommandResult {
+      exit_code: 1,
+      stdout: """
+        a: BLOCKED by 1 component, see UNRESOLVED.txt
+        b: BLOCKED by 1 component, see UNRESOLVED.txt
+        c: BLOCKED by 1 component, see UNRESOLVED.txt
+        d: credited 1 component in NOTICES-d.txt
+        e: BLOCKED by 1 component, see UNRESOLVED.txt
+        ruling gpl: used in a
+        ruling long: used in b
+        ruling short: unused
+        ruling apache: unused
+        ruling L-3: used in d
+        ruling L-4: used in e
+
+        """,
+    }
+
+    expect credited_under("d", "bought") == "MIT"
+  })
+}
+
+test "allowed licenses rank in file order, among those that a spelling offers" with scenarios {
+  with_tool(() => {
+    write_case(
+      `
+        "desktop": {"ships": ["pair"]},
+        "sdk": {"ships": ["pair"]}
+        `,
+      `
+        "pair": {"license": "MPL/OFL"}
+        `,
+      `
+        "ofl": {"component": "pair", "written": "MPL/OFL", "allow": "OFL-1.1",
+          "products": ["desktop"], why},
+        "mpl": {"component": "pair", "written": "MPL/OFL", "allow": "MPL-2.0",
+          "products": ["sdk", "desktop"], why},
+        "slash": {"written": "MPL/OFL", "means": "MPL-2.0 OR OFL-1.1", why}
+        `,
+    )
+    expect run_command(ruled) == CommandResult {
+      stdout: """
+        desktop: credited 1 component in NOTICES-desktop.txt
+        sdk: credited 1 component in NOTICES-sdk.txt
+        ruling ofl: used in desktop
+        ruling mpl: used in sdk
+        ruling slash: used in desktop, sdk
+
+        """,
+    }
+
+    expect ["desktop", "sdk"].map(name => credited_under(name, "pair")) == ["OFL-1.1", "MPL-2.0"]
+  })
+}
+
+test "a ruling that's refused is named, and no file changes" with scenarios {
+  (ruling, message) = each(
+    (
+      `"L-41": {"component": "packer", "written": "GPL-3.0-only", "allow": "gpl-3.0-only", `
+        + `"products": ["desktop"], why}`,
+      "L-41: gpl-3.0-only is forbidden, so it can't be allowed",
+    ),
+    (
+      `"L-42": {"written": "(gpl-3.0-only)", "means": "MIT", why}`,
+      "L-42: gpl-3.0-only is forbidden, so it needs a finding, which names its component",
+    ),
+    (
+      `"L-43": {"component": "packer", "written": "GPL-3.0-only", "means": "MIT"}`,
+      "L-43.reason: line 1: is needed",
+    ),
+  )
+  with_tool(() => {
+    write_case(`"desktop": {"ships": ["packer"]}`, `"packer": {"license": "GPL-3.0-only"}`, ruling)
+    write_file("out/NOTICES-old.txt", old_notices("old"))
+    expect run_command(ruled)
+      == CommandResult { exit_code: 2, stderr: "notices: rulings.json: {message}\n" }
+    expect files_in_folder() == Map.of_pairs([("NOTICES-old.txt", old_notices("old"))])
+  })
+}

@@ -6,6 +6,7 @@ import ./mistake { Mistake }
 import ./policy { Policy }
 
 pub type Rulings {
+  pub readonly names: List<Line> = [],                 // In file order.
   pub readonly spellings: Map<Text, Reading> = Map(),  // By what's written.
   pub readonly findings: Map<Line, Reading> = Map(),   // By component.
 
@@ -35,6 +36,7 @@ pub fn Rulings.new() -> Rulings { Rulings {} }
 pub fn parse(source: [u8], policy: Policy) -> Rulings {
   var rulings = Rulings.new()
   for name, entry in mistake.decode<Map<Line, Entry>>(source) {
+    rulings.names.push(name)
     match (entry.component, entry.means, entry.allow, entry.products) {
       (none, some(means), none, none) =>
         rulings.add_spelling(Reading.new(name, entry.written, means), policy)
