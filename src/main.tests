@@ -795,3 +795,25 @@ test "a ruling that's refused is named, and no file changes" with scenarios {
     expect files_in_folder() == Map.of_pairs([("NOTICES-old.txt", old_notices("old"))])
   })
 }
+
+test "with rulings too, the whole folder and the summary are the model's" (seed: u32)
+    with scenarios {
+  var rng = random.new(seed)
+  with_tool(
+    () => for _ in 0..3 {
+      (stray, stray_contents) = model.random_stray_file(edit rng)
+      write_file("out/{stray}", stray_contents)
+      var world = model.random_world(edit rng)
+      if rng.below(2) == 0 { world.rename_products(edit rng) }
+      world.add_rulings(edit rng)
+      expected = world.expected_run(files_in_folder())
+      write_file("in.json", world.inventory_json())
+      write_file("strict.json", world.policy_json())
+      write_file("rulings.json", world.rulings_json())
+      expect run_command(ruled)
+        == CommandResult { exit_code: expected.exit_code, stdout: expected.summary }
+      for name, contents in expected.files { expect read_file("out/{name}") == contents }
+      expect io.list_names("out").all(name => expected.files.has(name))
+    }
+  )
+}

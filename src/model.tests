@@ -6,6 +6,8 @@ import ./inputs { Inputs }
 import ./inventory as inventories
 import ./notices
 import ./policy as policies
+import ./rulings as all_rulings
+import ./usage
 
 // These are different components, in the order that they're credited.
 const part_names: List<Text> = ["ant", "Bee", "bee", "CAT", "Cat", "cat"]
@@ -44,6 +46,11 @@ data Part {
   tools: List<Int>,
 }
 
+type Effect = means(Choice, text: Text) | allows(license: Int, products: List<Text>)
+
+// A spelling is for no part in particular.
+data Ruling { name: Text, part: Int?, written: Text, effect: Effect }
+
 pub type World {
   product_names: List<Text>,
   products: List<List<Int>>,  // The parts that each one ships directly.
@@ -51,6 +58,7 @@ pub type World {
   prefer: List<Int>,
   forbid: List<Int>,
   standard_texts: Map<Int, Given>,
+  rulings: List<Ruling> = [],
 }
 
 fn Choice.mentions(self) -> List<Mention> {
@@ -78,13 +86,58 @@ fn Choice.ways(self) -> List<List<Int>> {
   }
 }
 
+fn World.is_stale(self, ruling: Ruling) -> Bool {
+  ruling.part is some(at) and @parts[at].flaw != :left_out and @parts[at].written != ruling.written
+}
+
+fn World.stale_finding(self, at: Int) -> Ruling? {
+  @rulings.first_where(each => each.part == at and each.effect is :means(_, _) and @is_stale(each))
+}
+
+fn World.rulings_on(self, at: Int) -> List<Ruling> {
+  if @parts[at].flaw == :left_out or @stale_finding(at) is not none { return [] }
+  @rulings.filter(each => each.written == @parts[at].written and (each.part else at) == at)
+}
+
+// Returns the finding, or else the spelling, that replaces a part's field.
+fn World.reader(self, at: Int) -> Ruling? {
+  @rulings_on(at).filter(each => each.effect is :means(_, _)).min_by(each => each.part is none)
+}
+
+// Returns a part as it would be if its entry had been edited by hand.
+fn World.as_read(self, at: Int) -> Part {
+  part = @parts[at]
+  some(:means(choice, text)) = @reader(at)?.effect else return part
+  var own_texts = copy part.own_texts
+  if part.flaw is none
+      and (part.choice, choice) is (:one(before), :one(after))
+      and not (@prefer + @forbid).has(before.license)
+      and not own_texts.has(after.license)
+      and part.own_texts.get(before.license) is some(given) {
+    own_texts.retain((license, _) => license != before.license)
+    own_texts[after.license] = given
+  }
+
+  Part { ..part, flaw: none, choice, written: text, own_texts }
+}
+
+// Returns the licenses that a part may have in a product, best first. Some may be there twice.
+fn World.acceptable(self, product: Int, at: Int) -> List<Int> {
+  @prefer + @rulings_on(at).filter_map(each => match each.effect {
+    :allows(license, products) if products.has(@product_names[product]) => license
+    else => none
+  })
+}
+
 // Each license costs more than all the better ones together.
-fn World.best_way(self, choice: Choice) -> List<Int>? {
-  acceptable = choice.ways().filter(way => way.all(license => @prefer.has(license)))
+fn World.best_way(self, product: Int, at: Int) -> List<Int>? {
+  choice = @as_read(at).choice
+  prefer = @acceptable(product, at)
+  acceptable = choice.ways().filter(way => way.all(license => prefer.has(license)))
   best = try acceptable.min_by(
     way => Set.of(way)
       .keys()
-      .sum(license => 1 << (@prefer.find(license) else panic("it's acceptable")))
+      .sum(license => 1 << (prefer.find(license) else panic("it's acceptable")))
   )
   choice.named().filter(license => best.has(license))
 }
@@ -108,8 +161,8 @@ fn World.text_for(self, part: Part, license: Int) -> Size? {
   if given is some(:worded(text)) { text } else { none }
 }
 
-fn World.refusal(self, part: Part) -> Text {
-  refused = part.choice.named().filter(license => not @prefer.has(license))
+fn World.refusal(self, part: Part, acceptable: [Int]) -> Text {
+  refused = part.choice.named().filter(license => not acceptable.has(license))
   var reason = "No acceptable choice in {json.encode(part.written)}."
   for (label, is_forbidden) in [("Forbidden", true), ("Not in the policy", false)] {
     group = refused.filter(license => @forbid.has(license) == is_forbidden)
@@ -121,7 +174,13 @@ fn World.refusal(self, part: Part) -> Text {
 }
 
 // Returns the first reason why a part can't be credited.
-fn World.problem(self, part: Part) -> Text? {
+fn World.problem(self, product: Int, at: Int) -> Text? {
+  part = @as_read(at)
+  if @stale_finding(at) is some(finding) {
+    return "Ruling {finding.name} is stale: it was made for {json.encode(finding.written)}, "
+      + "not {json.encode(part.written)}."
+  }
+
   if part.flaw is some(flaw) {
     return match flaw {
       :left_out => "It isn't in the inventory."
@@ -131,7 +190,7 @@ fn World.problem(self, part: Part) -> Text? {
     }
   }
 
-  best = @best_way(part.choice) else return @refusal(part)
+  best = @best_way(product, at) else return @refusal(part, @acceptable(product, at))
   for license, _ in part.own_texts {
     if not part.choice.named().has(license) {
       return "It has a text for {licenses[license].lower_ascii()}, which isn't one of its licenses."
@@ -147,11 +206,12 @@ fn World.expected_cases(self, product: Int) -> Text? {
   shipped = @shipped(product)
   var cases = List<Text>()
   for at in shipped {
-    problem = @problem(@parts[at]) else continue
+    problem = @problem(product, at) else continue
     var users =
       shipped.filter(user => @parts[user].links().has(at)).map(user => copy part_names[user])
     if @products[product].has(at) { users.insert(0, "the product itself") }
-    cases.push("  {part_names[at]}\n    {problem}\n    Shipped by: {users.join(", ")}\n")
+    read_by = if @reader(at) is some(ruling) { "    Read by ruling {ruling.name}.\n" } else { "" }
+    cases.push("  {part_names[at]}\n    {problem}\n{read_by}    Shipped by: {users.join(", ")}\n")
   }
 
   if cases.is_empty() { return none }
@@ -169,10 +229,10 @@ fn World.expected_file(self, product: Int) -> Text {
   file += "It includes the components below. The texts of their licenses follow the list.\n"
   var printed = List<(Size, List<Text>)>()
   for at in @shipped(product) {
-    part = @parts[at]
+    part = @as_read(at)
     file += "\n{part_names[at]}\n"
     for line in 0..part.copyright_count { file += "  (c) {at}.{line}\n" }
-    for license in @best_way(part.choice) else panic("the product isn't blocked") {
+    for license in @best_way(product, at) else panic("the product isn't blocked") {
       text = @text_for(part, license) else panic("the product isn't blocked")
       number = printed.find_where(each => texts[each.0].1 == texts[text].1) else printed.size
       if number == printed.size { printed.push((text, [])) }
@@ -189,6 +249,25 @@ fn World.expected_file(self, product: Int) -> Text {
   }
 
   file
+}
+
+fn World.uses(self, product: Int, at: Int, ruling: Ruling) -> Bool {
+  :allows(license, products) = ruling.effect else return @reader(at) == ruling
+  @rulings_on(at).has(ruling)
+    and products.has(@product_names[product])
+    and @as_read(at).flaw is none
+    and (@best_way(product, at) else []).has(license)
+    and not @prefer.has(license)
+}
+
+fn World.usage(self, ruling: Ruling) -> Text {
+  if @is_stale(ruling) { return "stale" }
+  var users = List<Text>()
+  for product, name in @product_names {
+    if @shipped(product).any(at => @uses(product, at, ruling)) { users.push(name) }
+  }
+
+  if users.is_empty() { "unused" } else { "used in {users.join(", ")}" }
 }
 
 // What the command prints, and what each file holds afterward, or none if it mustn't be there.
@@ -208,7 +287,7 @@ pub fn World.expected_run(self, before: Map<Text, Text> = Map()) -> Expected {
   for product, name in @product_names {
     file = "NOTICES-{name}.txt"
     if @expected_cases(product) is some(section) {
-      count = @shipped(product).count(at => @problem(@parts[at]) is not none)
+      count = @shipped(product).count(at => @problem(product, at) is not none)
       summary += "{name}: BLOCKED by {components(count)}, see UNRESOLVED.txt\n"
       files[file] = none
       sections.push(section)
@@ -222,6 +301,8 @@ pub fn World.expected_run(self, before: Map<Text, Text> = Map()) -> Expected {
     summary += "{name}: not in the inventory, removed NOTICES-{name}.txt\n"
     files["NOTICES-{name}.txt"] = none
   }
+
+  for ruling in @rulings { summary += "ruling {ruling.name}: {@usage(ruling)}\n" }
 
   files["UNRESOLVED.txt"] = sections.join("\n")
   Expected { exit_code: if sections.is_empty() { 0 } else { 1 }, summary, files }
@@ -263,6 +344,19 @@ pub fn World.policy_json(self) -> Text {
   prefer = json.encode(@prefer.map(at => licenses[at].lower_ascii()))
   "\{\"prefer\": {prefer}, \"forbid\": {json.encode(@forbid.map(at => copy licenses[at]))}}"
 }
+
+fn Ruling.to_json(self) -> Text {
+  var fields = json.object().put("reason", "Checked.").put("written", @written)
+  if @part is some(at) { fields = fields.put("component", part_names[at]) }
+  fields = match @effect {
+    :means(_, text) => fields.put("means", text)
+    :allows(license, products) => fields.put("allow", licenses[license]).put("products", products)
+  }
+
+  "{json.encode(@name)}: {fields.finish()}"
+}
+
+pub fn World.rulings_json(self) -> Text { "\{{@rulings.map(each => each.to_json()).join(",")}}" }
 
 fn random_case(edit rng: random.Rng, word: Str) -> Text {
   match rng.below(4) {
@@ -362,6 +456,66 @@ pub fn random_world(edit rng: random.Rng) -> World {
 
 fn random_of(edit rng: random.Rng, choices: [Text]) -> Text { choices[rng.below(choices.size)] }
 
+fn random_meaning(edit rng: random.Rng) -> Effect {
+  depth = rng.below(3)
+  choice = random_choice(edit rng, depth)
+  :means(choice, random_writing(edit rng, choice))
+}
+
+// Returns the field that a finding or an exception was made for, which is seldom a stale one.
+fn random_written(edit rng: random.Rng, part: Part) -> Text {
+  if rng.below(12) != 0 { return part.written }
+  random_of(edit rng, ["", part.written + " ", part.written.upper_ascii()])
+}
+
+// Makes work for rulings, by a stricter policy and by parts that share a field of one license. Then
+// draws rulings of each kind, leaving out any that would be refused.
+pub fn World.add_rulings(edit self, edit rng: random.Rng) {
+  @prefer.truncate(2 + rng.below(2))
+  mention = random_mention(edit rng)
+  for edit part in @parts {
+    if rng.below(4) != 0 { continue }
+    part = Part {
+      ..part,
+      flaw: none,
+      choice: :one(mention),
+      written: mention.name,
+      own_texts: Map(),
+    }
+
+    if rng.below(4) != 0 { part.own_texts[mention.license] = random_given(edit rng) }
+    if rng.below(8) == 0 {
+      part.own_texts[rng.below(licenses.size)] = random_given(edit rng)
+    }
+  }
+
+  var drawn = List<(Int?, Text, Effect)>(), spelled = Set<Text>()
+  for at, part in @parts {
+    names_forbidden = part.choice.named().any(license => @forbid.has(license))
+    can_be_spelled =
+      part.flaw == :ends_in_operator or (part.flaw != :no_license and not names_forbidden)
+    if can_be_spelled and not spelled.has(part.written) and rng.below(4) == 0 {
+      spelled.add(part.written)
+      drawn.push((none, part.written, random_meaning(edit rng)))
+    }
+
+    if rng.below(4) == 0 {
+      drawn.push((at, random_written(edit rng, part), random_meaning(edit rng)))
+    }
+
+    for license in 0..licenses.size {
+      if @forbid.has(license) or rng.below(3) == 0 { continue }
+      products = @product_names.filter(_ => rng.below(4) != 0) + ["gone"]
+      drawn.push((at, random_written(edit rng, part), :allows(license, products)))
+    }
+  }
+
+  rng.shuffle(edit drawn)
+  for at, (part, written, effect) in drawn {
+    @rulings.push(Ruling { name: "L-{drawn.size - at}", part, written, effect })
+  }
+}
+
 // Gives the products new names, and may drop some or all of them.
 pub fn World.rename_products(edit self, edit rng: random.Rng) {
   var names = copy spellings
@@ -424,4 +578,64 @@ test "a product's file, or what blocks it, matches the model" {
     "has a text for",
   ]
   for reason in reasons { expect lists.count(reason) >= 50 }
+}
+
+test "with rulings, a product's file, what blocks it and what it uses match the model" {
+  set_time_limit(120s)
+  var rng = random.new(2), seen = List<Text>()
+  for _ in 0..4000 {
+    var world = random_world(edit rng)
+    world.add_rulings(edit rng)
+    policy = policies.parse(world.policy_json())
+    inputs = Inputs {
+      inventory: inventories.parse(world.inventory_json()),
+      policy: Frozen.of(policy),
+      rulings: all_rulings.parse(world.rulings_json(), policy),
+    }
+
+    match notices.decide(inputs, "sdk", inputs.inventory.products["sdk"]) {
+      :ready(ready) => {
+        expect world.expected_cases(0) is none
+        expect documents.notices_text("sdk", ready) == world.expected_file(0)
+        seen.push("ready")
+        for at in world.shipped(0) {
+          if world.as_read(at).own_texts != world.parts[at].own_texts { seen.push("moved") }
+        }
+      }
+      :blocked(cases) => {
+        list = documents.unresolved_text(Map.of_pairs([("sdk", cases)]))
+        expect list == world.expected_cases(0)
+        seen.push(list)
+      }
+    }
+
+    usages = usage.of_rulings(inputs)
+    for ruling in world.rulings {
+      said = match usages[ruling.name] {
+        :used(products) => "used in {products.join(", ")}"
+        :stale => "stale"
+        :unused => "unused"
+      }
+
+      expect said == world.usage(ruling)
+      seen.push("{ruling.kind()} {said}")
+    }
+  }
+
+  // Each effect of a ruling has to be well tried.
+  effects = [
+    "ready", "moved", "is stale", "Read by", "has a text for", "spelling used", "spelling unused",
+    "finding used", "finding stale", "exception used", "exception stale", "exception unused",
+  ]
+  for effect in effects { expect seen.count(each => each.contains(effect)) >= 20 }
+}
+
+fn Ruling.kind(self) -> Str {
+  if @effect is :allows(_, _) {
+    "exception"
+  } else if @part is none {
+    "spelling"
+  } else {
+    "finding"
+  }
 }
