@@ -40,18 +40,33 @@ spec fn are_named_once(terms: [Terms]) -> Bool {
   }
 }
 
+spec fn are_best_choice(
+  terms: [Terms],
+  inputs: Inputs,
+  product: Str,
+  name: Line,
+  component: Component,
+) -> Bool {
+  opaque
+
+  offer_of(inputs, name, component) is some(offer) and any chosen: Set<Key> {
+    inputs.policy_for(product, name, component).is_best(chosen, offer)
+      and are_exactly(terms, chosen)
+  }
+}
+
 // Whether this credit has all of its component's copyright lines, the best acceptable choice of its
-// licenses and no forbidden one, and points to the words of each license's text.
+// licenses and none that's forbidden or that nobody approved, and points to the words of each
+// license's text.
 pub spec fn Credit.is_right(self, inputs: Inputs, product: Str, texts: [Text]) -> Bool {
   inputs.inventory.components.get(@name) is some(component)
     and @copyrights == component.copyrights
     and are_named_once(@terms)
     and (every terms in @terms { not inputs.policy.forbidden.has(terms.key) })
-    and offer_of(inputs, @name, component) is some(offer)
-    and (any chosen: Set<Key> {
-      inputs.policy_for(product, @name, component).is_best(chosen, offer)
-        and are_exactly(@terms, chosen)
+    and (every terms in @terms {
+      inputs.policy.ranks.has(terms.key) or inputs.is_allowed(product, @name, component, terms.key)
     })
+    and are_best_choice(@terms, inputs, product, @name, component)
     and every terms in @terms {
       terms.text_at < texts.size
         and text_of(inputs.inventory, inputs.texts_of(@name, component), terms.key) is some(text)
@@ -64,6 +79,8 @@ pub spec fn Credit.uses_text(self, at: Int) -> Bool {
 }
 
 pub spec fn has_acceptable_choice(inputs: Inputs, product: Str, name: Line) -> Bool {
+  opaque
+
   inputs.inventory.components.get(name) is some(component)
     and offer_of(inputs, name, component) is some(offer)
     and any keys: Set<Key> {
@@ -74,6 +91,10 @@ pub spec fn has_acceptable_choice(inputs: Inputs, product: Str, name: Line) -> B
 // Whether a component has an acceptable choice, a text for each license of the best one, and no
 // text for a license that it doesn't offer. Its other licenses need none.
 pub spec fn is_in_order(inputs: Inputs, product: Str, name: Line) -> Bool {
+  opaque
+
+  claim if result { has_acceptable_choice(inputs, product, name) }
+
   inputs.inventory.components.get(name) is some(component)
     and offer_of(inputs, name, component) is some(offer)
     and (every key, _ in inputs.texts_of(name, component) { mentions(offer, key) })
@@ -152,6 +173,7 @@ pub fn of(inputs: Inputs, product: Str, name: Line, edit wordings: Wordings) -> 
   }
 
   prove are_exactly(terms, chosen)
+  prove are_best_choice(terms, inputs, product, name, component)
   prove are_named_once(terms)
   Credit { name, copyrights: component.copyrights, terms }
 }

@@ -60,6 +60,26 @@ pub fn decide(inputs: Inputs, product_name: Str, product: Product) -> Outcome {
     }
   }
 
+  // A license outside `prefer` is only credited by an exception for this very component and
+  // product.
+  claim if result is :ready(notices) {
+    every each in notices.credits {
+      inputs.inventory.components.get(each.name) is some(component) and every terms in each.terms {
+        inputs.policy.ranks.has(terms.key)
+          or inputs.is_allowed(product_name, each.name, component, terms.key)
+      }
+    }
+  }
+
+  // No component is credited once its license field differs from the one that its finding was for.
+  claim if result is :ready(notices) {
+    every each in notices.credits {
+      if inputs.rulings.findings.get(each.name) is some(finding) {
+        inputs.inventory.components.get(each.name)?.license == finding.written
+      }
+    }
+  }
+
   // There's no text but those of the chosen licenses.
   claim if result is :ready(notices) {
     every at in 0..notices.texts.size {
@@ -97,6 +117,7 @@ pub fn decide(inputs: Inputs, product_name: Str, product: Product) -> Outcome {
   shipped = inputs.inventory.shipped(product)
   names = shipped.keys().sorted_by(name => (name.lower_ascii(), copy name))
   prove every name in shipped { names.count_of(name) == 1 }
+  prove every name in shipped { names.has(name) }
   users = users_among(inputs.inventory, names)
   direct = Set.of(product.ships)
   var credits = List<Credit>(), cases = List<Case>(), wordings = Wordings.new()

@@ -33,9 +33,59 @@ Entry is Json { null_is_none = false }  // Or a null component would make a find
 
 pub fn Rulings.new() -> Rulings { Rulings {} }
 
+// Whether each ruling is for just the component, the license field and the products that its entry
+// names, and says what its entry does.
+spec fn Rulings.are_from(self, given: Map<Line, Entry>) -> Bool {
+  (every written, spelling in @spellings {
+    spelling.written == written and spelling.is_from(given, none)
+  })
+    and (every component, finding in @findings { finding.is_from(given, component) })
+    and every component, by_license in @exceptions {
+      every key, exception in by_license { exception.is_from(given, component, key) }
+    }
+}
+
+spec fn Reading.is_from(self, given: Map<Line, Entry>, component: Line?) -> Bool {
+  given.get(@name) is some(entry)
+    and entry.component == component
+    and entry.written == @written
+    and entry.means == @means
+}
+
+spec fn Exception.is_from(self, given: Map<Line, Entry>, component: Line, key: Key) -> Bool {
+  given.get(@name) is some(entry)
+    and entry.component == component
+    and entry.written == @written
+    and entry.allow is some(allow)
+    and parse_license(allow)?.key == key
+    and entry.products is some(products)
+    and every product in @products { products.has(product) }
+}
+
+spec fn Rulings.keeps_finding(self, name: Line, entry: Entry) -> Bool {
+  if entry.component is some(component) and entry.means is not none {
+    @findings.get(component) is some(finding) and finding.name == name
+  }
+}
+
 pub fn parse(source: [u8], policy: Policy) -> Rulings {
+  claim if succeeds {
+    mistake.decode<Map<Line, Entry>>(source) returns given and result.are_from(given)
+  }
+
+  // No finding is lost, which would let its component through once it's stale.
+  claim if succeeds {
+    mistake.decode<Map<Line, Entry>>(source) returns given
+      and every name, entry in given { result.keeps_finding(name, entry) }
+  }
+
   var rulings = Rulings.new()
-  for name, entry in mistake.decode<Map<Line, Entry>>(source) {
+  entries = mistake.decode<Map<Line, Entry>>(source)
+  for name, entry in entries {
+    invariant every done, its_entry in entries {
+      _rest.has(done) or rulings.keeps_finding(done, its_entry)
+    }
+
     rulings.names.push(name)
     match (entry.component, entry.means, entry.allow, entry.products) {
       (none, some(means), none, none) =>
