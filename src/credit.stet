@@ -138,6 +138,7 @@ pub fn of(inputs: Inputs, product: Str, name: Line, edit wordings: Wordings) -> 
     if not names.has(key) { fail Problem.text_not_on_offer(key) }
   }
 
+  prove every key, _ in own_texts { mentions(offer, key) }
   prove every best: Set<Key> {
     if policy.is_best(best, offer) {
       every key in chosen { best.has(key) }
@@ -145,6 +146,9 @@ pub fn of(inputs: Inputs, product: Str, name: Line, edit wordings: Wordings) -> 
   } by {
     one_choice_is_best(policy, offer, chosen, best)
   }
+
+  prove is_in_order(inputs, product, name)
+    == every key in chosen { text_of(inputs.inventory, own_texts, key) is not none }
 
   as_written = names.keys().filter(key => chosen.has(key))
   prove every key in chosen { as_written.has(key) }
@@ -173,6 +177,7 @@ pub fn of(inputs: Inputs, product: Str, name: Line, edit wordings: Wordings) -> 
   }
 
   prove are_exactly(terms, chosen)
+  prove every key in chosen { text_of(inputs.inventory, own_texts, key) is not none }
   prove are_best_choice(terms, inputs, product, name, component)
   prove are_named_once(terms)
   Credit { name, copyrights: component.copyrights, terms }
