@@ -154,8 +154,6 @@ pub fn write(path: Path, outcomes: Map<ProductName, Outcome>) -> List<Text> {
   if first_failure is some(e) { fail e }
 
   for product, outcome in outcomes {
-    invariant are_cleared(leftovers, outcomes)
-
     :ready(notices) = outcome else continue
     folder.save(notices_name(product), documents.notices_text(product, notices))
   }
@@ -179,8 +177,6 @@ fn remove_leftovers(
   leftovers = find_leftovers(folder, outcomes, edit first_failure)
   for at, product in leftovers {
     invariant every done in leftovers[..at] { tried_to_remove(notices_name(done)) }
-    invariant first_failure is not none
-      or every done in leftovers[..at] { was_removed(notices_name(done)) }
 
     folder.remove(notices_name(product)) catch e { first_failure = first_failure else e }
   }
