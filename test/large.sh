@@ -33,3 +33,26 @@ for file in out/NOTICES-p0.txt out/NOTICES-p1.txt out/NOTICES-p2.txt; do
   test "$(grep '^  (c) ' "$file" | sort -u | wc -l)" -eq 50000
   test "$(grep -c '^Text ' "$file")" = 1
 done
+
+# The same inventory with 100,001 rulings. Each component has a finding that it needs OFL too, and an
+# exception that allows OFL in p0 alone.
+awk -v count=50000 'BEGIN {
+  print "{\"tool\": {\"component\": \"tool\", \"written\": \"\", \"means\": \"MIT\", \"reason\": \"x\"}"
+  for (i = 0; i < count; i++) {
+    both = "\"component\": \"c" i "\", \"written\": \"GPL OR MIT\", \"reason\": \"x\""
+    printf ", \"f%d\": {%s, \"means\": \"MIT AND OFL\"}", i, both
+    printf ", \"e%d\": {%s, \"allow\": \"OFL\", \"products\": [\"p0\"]}\n", i, both
+  }
+  print "}"
+}' > rulings.json
+sed '1s/{"texts": {/&"OFL": "Share it.", /' inventory.json > fonts.json
+
+code=0
+"$PROGRAM" fonts.json --policy policy.json --rulings rulings.json --out out > summary || code=$?
+test "$code" = 1
+test "$(LC_ALL=C ls out | tr '\n' ' ')" = 'NOTICES-p0.txt UNRESOLVED.txt '
+test "$(grep -c '^  License: OFL ' out/NOTICES-p0.txt)" = 50000
+test "$(grep -c '^    Read by ruling f' out/UNRESOLVED.txt)" = 150000
+test "$(grep -c '^ruling f[0-9]*: used in bad, p0, p1, p2$' summary)" = 50000
+test "$(grep -c '^ruling e[0-9]*: used in p0$' summary)" = 50000
+grep -qx 'ruling tool: stale' summary
