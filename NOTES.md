@@ -57,6 +57,7 @@
   expressions, so there `(MIT)` is one license, and a text can move from it or to it.
 - Only a component's own text moves to `means`, and never a standard one. A blank text moves too. If
   there's already one for `means`, even a blank one, the text for `written` stays, and blocks.
+- A refusal for a ruling's JSON gives its line, and only about the first 100 bytes of its name.
 - An exception counts as used even if its component then blocks the product over a text.
 - A leftover's X needn't be a name that a product could have. It may be empty, or not UTF-8. It's
   printed as it is, except that each invalid byte shows as a private-use character.

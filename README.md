@@ -11,6 +11,32 @@ The example has one product that's ready and one that's blocked:
     desktop: credited 2 components in NOTICES-desktop.txt
     sdk: BLOCKED by 1 component, see UNRESOLVED.txt
 
+## Resolving a case
+`UNRESOLVED.txt` says what's wrong:
+
+    sdk is blocked by 1 component
+      packer 9.0
+        No acceptable choice in "GPL-3.0-only". Forbidden: GPL-3.0-only.
+        Shipped by: the product itself
+
+Say that you look into it, and find that its author offers MIT too. Record that as a ruling, as in
+[example/rulings.json](example/rulings.json):
+
+    {
+      "L-3": {
+        "component": "packer 9.0",
+        "written": "GPL-3.0-only",
+        "means": "GPL-3.0-only OR MIT",
+        "reason": "Its README also offers MIT."
+      }
+    }
+
+Then run it again with `--rulings example/rulings.json`:
+
+    desktop: credited 2 components in NOTICES-desktop.txt
+    sdk: credited 2 components in NOTICES-sdk.txt
+    ruling L-3: used in sdk
+
 ## The inventory
 It's a JSON object, as in [example/inventory.json](example/inventory.json).
 
@@ -34,16 +60,57 @@ A component may have these:
 
     {"prefer": ["MIT", "Zlib", "Apache-2.0"], "forbid": ["GPL-3.0-only"]}
 
-`prefer` lists all the acceptable licenses, best first. A license in neither list is never chosen.
-Of a component's acceptable choices, the best is the one that does without the least preferred
-license, then without the next, and so on.
+`prefer` lists all the acceptable licenses, best first. A license in neither list is only chosen by
+an exception. Of a component's acceptable choices, the best is the one that does without the least
+preferred license, then without the next, and so on.
+
+## The rulings
+`--rulings FILE` is optional. It's a JSON object of rulings, by name. Each has a `reason`, which is
+never printed, and the fields of one kind:
+
+| Kind | Its fields | What it does |
+|-|-|-|
+| spelling | `written`, `means` | Reads any component's license as the expression in `means`. |
+| finding | `component`, `written`, `means` | Does so for one component, and overrides a spelling. |
+| exception | `component`, `written`, `allow`, `products` | Makes one license acceptable for that component, in the products that it lists. |
+
+- A ruling applies only where the component's whole `license` field in the inventory equals `written`,
+  byte for byte. A missing field counts as empty. Rulings may name components and products that the
+  inventory lacks.
+- `means` replaces the field for choosing, texts and credits, and isn't replaced again. It may name
+  forbidden licenses, which still aren't chosen. A case that's left quotes `means`, and has the line
+  `Read by ruling NAME.`
+- If `written` and `means` are each one license, and the policy lists `written` in neither list, the
+  component's own text for it moves to `means`, unless it has one there too.
+- Allowed licenses rank after all of `prefer`, in file order. One that's in `prefer` keeps its place.
+- A finding or an exception is *stale* if its component is in the inventory with another field. A stale
+  exception doesn't apply. A stale finding blocks each product that ships the component, ahead of its
+  other problems, and that component uses no ruling.
+
+The summary ends with a line for each ruling, in file order, which doesn't change the exit code:
+
+| Line | When |
+|-|-|
+| `ruling NAME: used in desktop, sdk` | These products, blocked or not, ship a component whose field it replaces. For an exception, the component's best choice there has its license, and `prefer` doesn't. |
+| `ruling NAME: stale` | It's stale, even if its component doesn't ship. |
+| `ruling NAME: unused` | Neither. |
+
+The run is refused, naming a ruling at fault, for:
+- a missing, unknown or repeated field, or a repeated name
+- a name or a reason that's blank or isn't one line
+- an unreadable `means`, or an empty `products`
+- an `allow` that's forbidden, or isn't one license
+- a spelling whose `written` is blank, or is a readable expression that names a forbidden license, since
+  those need a finding
+- two spellings of one `written`, two findings for one component, or two exceptions for one component
+  and license
 
 ## The output
 Each product gets `NOTICES-PRODUCT.txt`, unless it's blocked, which also removes its earlier file.
 `UNRESOLVED.txt` says what blocks each product, and is empty if nothing does. A product is blocked by
 a shipped component that:
 - has no acceptable choice, no license, or a license that can't be read
-- isn't in the inventory
+- isn't in the inventory, or has a stale finding
 - lacks the text of a chosen license, or has a text for a license that it doesn't offer
 
 **Each inventory needs its own output folder,** because a run removes the notices of products that
@@ -66,22 +133,28 @@ left alone, such as a handwritten file, a copy under another name, a folder or a
 | 141 | The summary went to a closed pipe, whether or not a product is blocked. |
 
 ## What's proved, and what's tested
-The proofs start from the inventory's JSON as it was decoded, and from the license texts, the policy
-and the license expressions as they were parsed. They stop at the calls that save and remove files,
-and don't rule out a crash.
+The proofs start from the JSON of the inventory and the rulings as it was decoded, and from the license
+texts, the policy and the license expressions as they were parsed. They stop at the calls that save and
+remove files, and don't rule out a crash.
 
 Proved of the credits that are worked out for a product:
 - They cover all that the product's `ships` links lead to, and nothing else. Each component is there
   exactly once, with all its copyright lines.
-- No credit names a forbidden license, or lists a license twice. The ones that it names satisfy the
-  component's offer, are all in `prefer`, and are the one best acceptable choice.
+- No credit names a forbidden license, whatever the rulings say, or lists a license twice. The ones
+  that it names satisfy the component's offer, and are the one best acceptable choice.
+- The offer is the component's `license` field, unless its own finding, or else a spelling, was made
+  for exactly that field. Then it's that ruling's `means`.
+- Each credited license is in `prefer`, or is allowed by an exception that names that component, its
+  present field and that product. An allowed license ranks after all of `prefer`, whose order stays.
 - A shipped component blocks the product, and is among its cases, just when it has no acceptable
   choice, lacks the text of a chosen license, or has a text for a license that it doesn't offer.
-  One with no entry or no readable license has no acceptable choice. Nothing else blocks a product,
-  so a license that isn't chosen needs no text.
+  One with no entry, no readable license or a stale finding has no acceptable choice. Nothing else
+  blocks a product, so a license that isn't chosen needs no text.
 - Each chosen license points to a text that has the same words, in the same order, as the one that
   was given. There's no other text, and no two differ only in spaces, tabs, line breaks and form
   feeds.
+- A ruling loses none of a component's own texts, and never moves one that's for a license that the
+  policy lists.
 
 Proved of the output:
 - After its opening lines, a notices file has one entry for each credit, with its name, its copyright
@@ -105,6 +178,8 @@ The rest is only tested:
   up to seven names, operators and parentheses, and the model below draws longer ones.
 - **What's said of a blocked product:** each reason, who ships the component, and the contents of
   `UNRESOLVED.txt`.
+- **The rest of what rulings do:** which ones are refused, that no spelling or exception in the file is
+  overlooked, which text moves and where to, the order among allowed licenses, and their summary lines.
 - What counts as blank, which is tried for every character. A blank text is a missing one.
 - The order of credits and licenses, and that a text's heading leaves no license out.
 - The files' names and folder, the printed summary, and which of the exit codes 1, 2 and 3 is given.
@@ -115,9 +190,10 @@ The rest is only tested:
 
 A slow model checks the whole command's files, summary and exit code on random inventories of up to
 three products. It draws expressions with chains, `WITH` and `+`, names that differ only in case, and
-each kind of problem that blocks a product. It also renames and drops products between runs, and adds
-leftovers and files that nearly are.
+each kind of problem that blocks a product, with and without rulings of each kind. It also renames and
+drops products between runs, and adds leftovers and files that nearly are.
 
 An inventory of 50,000 components (56 MB) and four products takes one to two seconds and 180 MB.
 Every product is decided before any file is written, so a run also needs about as much memory as all
-its files come to. 100 products with 480 MB of files take 580 MB.
+its files come to. 100 products with 480 MB of files take 580 MB. With three rulings for each of 50,000
+components, a run takes one to four seconds, by the policy's length, and 250 MB.
