@@ -1,10 +1,14 @@
 # Notes
 
 ## Open questions about the spec
-- Should a ruling be able to rescue a text that's filed under a name like `Apache 2.0`? That isn't one
-  license, so an inventory with it in `texts` is refused, whatever the rulings say.
+- With `--product`, should another product that's now blocked keep its earlier file? The ticket says
+  that the other products' files stay, but rules 5 and 7 say that a blocked product keeps none, and the
+  ticket doesn't lift them. So that file is removed, even if it was signed off, and its cases are listed
+  in `UNRESOLVED.txt`. The summary doesn't mention it.
 
 ## Rules that must always hold
+Rules 1 to 4 and 6 are about a file as it's written. One that `--product` leaves alone may be out of date.
+
 1. Every component that ships in a product is credited in its file exactly once, with all its
    copyright lines.
 2. Nothing else is credited. A tool that's only used for building isn't, and can't block a product.
@@ -21,6 +25,8 @@
 9. A finding or an exception affects only its own component, and an exception only its own products.
    Neither lets anything through once the `license` field has changed.
 10. A ruling's reason never reaches a notices file.
+11. With `--product`, the named product's file is, byte for byte, the one that a full run would write.
+12. With `--product`, no other product's notices are written.
 
 ## Other rules
 - A license that the policy doesn't list isn't acceptable, unless an exception allows it. One
@@ -49,6 +55,8 @@
   that's blank or isn't one line, or a license that the policy prefers twice or both prefers and forbids.
 - It's also refused if a product's name has a slash or a backslash, if two differ only in case or in
   spaces at either end, or if the output would overwrite an input.
+- A text that's filed under a name like `Apache 2.0`, which isn't one license, refuses the run, whatever
+  the rulings say.
 - A ruling is refused if a field is `null`, if it mixes the fields of two kinds, or if it names a
   component or a product that's blank or isn't one line. `products` may name one product twice.
 - Two exceptions for one component and license are refused even if they differ in `written`, in
@@ -69,6 +77,9 @@
 - If the folder can't be listed, a file that might be a leftover can't be read, or a file can't be
   removed, the other removals are still tried. The run then saves nothing, and exits with 3. It reports
   the first failure and prints no summary, so it doesn't name the leftovers that it did remove.
+- With `--product`, a blocked product's file that can't be removed gives exit 3 too, whichever product
+  it is. And the run is refused if an input is in the place of any product's file.
+- A product's name that looks like an option has to be joined to it, as in `--product=-lite`.
 - A run that's refused, or that fails before it has removed `UNRESOLVED.txt`, changes no file.
 - No link in the output folder is followed. One in place of a blocked product's file is removed, and
   one in place of a ready product's makes the run fail.
