@@ -1,4 +1,4 @@
-// notices INVENTORY --policy FILE [--rulings FILE] --out FOLDER
+// notices INVENTORY --policy FILE [--rulings FILE] --out FOLDER [--product NAME]
 //
 // Reads the input files, decides each product's notices, and writes the output folder.
 import cli
@@ -19,13 +19,15 @@ data Options {
   policy: cli.File,     // the preferred and the forbidden licenses, in JSON
   rulings: cli.File?,   // the recorded decisions that resolve cases, in JSON
   out: cli.File,        // where to write the files
+  product: Text?,       // write the notices of just this product
 }
 
 Options is cli.Cli {
   inventory as "INVENTORY",
   policy as "--policy FILE",
   rulings as "--rulings FILE",
-  out as "--out FOLDER"
+  out as "--out FOLDER",
+  product as "--product NAME"
 }
 
 // The ways that a run can fail. Each one holds the message for the user.
@@ -46,7 +48,7 @@ fn load<T: Owned>(file: cli.File, parse: fn([u8]) -> T fails Mistake) -> T {
 
 fn run(options: Options) -> Report {
   // What's written is each product's own outcome, by the files that were read.
-  claim before output.write(_, written) {
+  claim before output.write(_, written, _) {
     any inventories.parse returned parsed {
       any policies.parse returned house {
         if options.rulings is none {
@@ -64,8 +66,13 @@ fn run(options: Options) -> Report {
     }
   }
 
+  // No file changes unless `--product`, if it's given, names one of those products exactly.
+  claim before output.write(_, written, named) {
+    named == options.product and if named is some(name) { written.has(name) }
+  }
+
   claim if succeeds {
-    last output.write(_, written) returned removed
+    last output.write(_, written, _) returned removed
       and identical(written, result.outcomes)
       and removed == result.leftovers
   }
@@ -76,6 +83,10 @@ fn run(options: Options) -> Report {
     load(file, source => all_rulings.parse(source, policy))
   } else {
     Rulings.new()
+  }
+
+  if options.product is some(name) and not inventory.products.has(name) {
+    fail Failure.bad_input("{options.inventory.path()}: no product is named \"{name}\"")
   }
 
   inputs = Inputs { inventory, policy: Frozen.of(policy), rulings }
@@ -97,7 +108,7 @@ fn save(options: Options, outcomes: Map<ProductName, Outcome>) -> List<Text> {
     }
   }
 
-  output.write(options.out.path(), outcomes)
+  output.write(options.out.path(), outcomes, options.product)
 }
 
 fn summary(product: ProductName, outcome: Outcome) -> Text {
@@ -121,11 +132,15 @@ fn report_error(exit_code: u8, message: Str) -> u8 {
 }
 
 fn main() -> u8 {
-  // This returns 0 just when all the output was written and no product is blocked. If the summary
-  // is lost, the runtime exits with a code of its own in place of 0.
+  // This returns 0 just when all the output was written and the named product is ready, or all are
+  // if none is named. If the summary is lost, the runtime exits with a code of its own in place of
+  // 0.
   claim if run called {
-    (result == 0) == any run returned done {
-      every _, outcome in done.outcomes { outcome is :ready(_) }
+    (result == 0) == any run(given) returned done {
+      match given.product {
+        some(name) => done.outcomes.get(name) is some(:ready(_))
+        none => every _, outcome in done.outcomes { outcome is :ready(_) }
+      }
     }
   }
 
@@ -137,12 +152,19 @@ fn main() -> u8 {
     }
   }
 
-  for product, outcome in outcomes { Console.print(summary(product, outcome)) }
+  for product, outcome in outcomes {
+    if output.is_selected(product, options.product) { Console.print(summary(product, outcome)) }
+  }
+
   for product in leftovers {
     Console.print("{product}: not in the inventory, removed {output.notices_name(product)}")
   }
 
   for ruling, how in usages { Console.print("ruling {ruling}: {describe(how)}") }
 
-  if outcomes.any((_, outcome) => outcome is :blocked(_)) { 1 } else { 0 }
+  is_blocked = outcomes.any(
+    (product, outcome) => output.is_selected(product, options.product) and outcome is :blocked(_)
+  )
+
+  if is_blocked { 1 } else { 0 }
 }

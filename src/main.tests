@@ -1,6 +1,7 @@
 // These tests run the real main on a simulated machine.
 import file_details
 import io
+import json
 import random
 import system
 import server/scenarios { CommandResult, check_concurrent, read_file, run_command, write_file }
@@ -816,4 +817,134 @@ test "with rulings too, the whole folder and the summary are the model's" (seed:
       expect io.list_names("out").all(name => expected.files.has(name))
     }
   )
+}
+
+// Writes an inventory in which desktop and sdk ship these components.
+fn write_release(desktop: [Text], sdk: [Text]) {
+  write_case(
+    "\"desktop\": \{\"ships\": {json.encode(desktop)}}, \"sdk\": \{\"ships\": {json.encode(sdk)}}",
+    `
+      "zip": {"license": "MIT", "copyrights": ["Copyright 2020 Ann Lee"]},
+      "font": {"license": "Apache-2.0", "copyrights": ["Copyright 2021 Bo Chen"], "ships": ["zip"]},
+      "http": {"license": "Apache 2.0", "copyrights": ["Copyright 2022 Cy Diaz"]},
+      "packer": {"license": "GPL-3.0-only"}
+      `,
+    `
+      "L-1": {"written": "Apache 2.0", "means": "Apache-2.0", why},
+      "L-2": {"written": "MIT License", "means": "MIT", why}
+      `,
+  )
+}
+
+const sdk_credited = "sdk: credited 1 component in NOTICES-sdk.txt\n"
+const desktop_credited = "desktop: credited 2 components in NOTICES-desktop.txt\n"
+
+const packer_blocks_sdk = """
+  sdk is blocked by 1 component
+    packer
+      No acceptable choice in "GPL-3.0-only". Forbidden: GPL-3.0-only.
+      Shipped by: the product itself
+
+  """
+
+test "only the named product gets a file, and it's the one that a full run writes" with scenarios {
+  with_tool(() => {
+    write_release(["font"], ["zip"])
+    expect run_command("{strict} --product sdk") == CommandResult { stdout: sdk_credited }
+    expect io.list_names("out") == ["NOTICES-sdk.txt", "UNRESOLVED.txt"]
+
+    alone = read_file("out/NOTICES-sdk.txt")
+    expect run_command(strict) == CommandResult { stdout: desktop_credited + sdk_credited }
+    expect read_file("out/NOTICES-sdk.txt") == alone
+  })
+}
+
+test "another product's file stays, even if it's out of date" with scenarios {
+  with_tool(() => {
+    write_release(["font"], ["zip"])
+    for name in ["desktop", "sdk"] { write_file("out/NOTICES-{name}.txt", old_notices(name)) }
+    expect run_command("--product sdk {strict}") == CommandResult { stdout: sdk_credited }
+    expect credited_under("sdk", "zip") == "MIT"
+    expect read_file("out/NOTICES-desktop.txt") == old_notices("desktop")
+  })
+}
+
+test "another product's case doesn't fail the run, but is listed and costs it its file"
+    with scenarios {
+  had_file = each(false, true)
+  with_tool(() => {
+    write_release(["font"], ["zip", "packer"])
+    if had_file { write_file("out/NOTICES-sdk.txt", old_notices("sdk")) }
+    expect run_command("{strict} --product desktop") == CommandResult { stdout: desktop_credited }
+    expect io.list_names("out") == ["NOTICES-desktop.txt", "UNRESOLVED.txt"]
+    expect read_file("out/UNRESOLVED.txt") == packer_blocks_sdk
+  })
+}
+
+test "a named product that's blocked loses its file, and exits with 1" with scenarios {
+  with_tool(() => {
+    write_release(["font"], ["zip", "packer"])
+    for name in ["desktop", "sdk"] { write_file("out/NOTICES-{name}.txt", old_notices(name)) }
+    expect run_command("{strict} --product sdk")
+      == CommandResult { exit_code: 1, stdout: "sdk: BLOCKED by 1 component, see UNRESOLVED.txt\n" }
+    expect files_in_folder() == Map.of_pairs([
+      ("NOTICES-desktop.txt", old_notices("desktop")),
+      ("UNRESOLVED.txt", packer_blocks_sdk),
+    ])
+  })
+}
+
+test "naming a product doesn't change the leftovers or the rulings' lines" with scenarios {
+  with_tool(() => {
+    write_release(["http"], ["zip"])
+    for name in ["desktop", "studio"] { write_file("out/NOTICES-{name}.txt", old_notices(name)) }
+    expect run_command("{ruled} --product sdk") == CommandResult {
+      stdout: """
+        sdk: credited 1 component in NOTICES-sdk.txt
+        studio: not in the inventory, removed NOTICES-studio.txt
+        ruling L-1: used in desktop
+        ruling L-2: unused
+
+        """,
+    }
+
+    expect io.list_names("out") == ["NOTICES-desktop.txt", "NOTICES-sdk.txt", "UNRESOLVED.txt"]
+    expect read_file("out/NOTICES-desktop.txt") == old_notices("desktop")
+  })
+}
+
+test "anything but one product's exact name is refused, and no file changes" with scenarios {
+  name = each("Desktop", "desktop ", "desk", "", "studio", "../sdk", `a "b" \c`, "x".repeat(500))
+  with_tool(() => {
+    write_release(["font"], ["zip"])
+    write_file("out/NOTICES-studio.txt", old_notices("studio"))
+    expect run_command("{strict} --product '{name}'") == CommandResult {
+      exit_code: 2,
+      stderr: "notices: in.json: no product is named \"{name}\"\n",
+    }
+
+    expect run_command("{strict} --product desktop --product sdk")
+      == CommandResult { exit_code: 2, stderr: "notices: --product was given twice (see --help)\n" }
+    expect files_in_folder() == Map.of_pairs([("NOTICES-studio.txt", old_notices("studio"))])
+  })
+}
+
+test "what a full run refuses is refused, even if it only concerns another product" with scenarios {
+  (path, contents) = each(
+    ("in.json", inventory_json.replace(`"(c) Bo"`, `" "`)),
+    ("in.json", inventory_json.replace(`"sdk"`, `"a/b"`)),
+    ("in.json", inventory_json.replace(`"sdk"`, `"APP"`)),
+    ("in.json", inventory_json.replace(`"GPL": "Share`, `"Apache 2.0": "Share`)),
+    ("out/NOTICES-sdk.txt", inventory_json),
+  )
+  with_tool(() => {
+    write_file("rulings.json", `{"L-1": {"written": "Apache 2.0", "means": "MIT", "reason": "x"}}`)
+    write_file("out/UNRESOLVED.txt", "old")
+    write_file(path, contents)
+    before = files_in_folder()
+    command = "{path} --policy lenient.json --rulings rulings.json --out out"
+    refusal = run_command(command)
+    expect refusal.exit_code == 2 and run_command("{command} --product app") == refusal
+    expect files_in_folder() == before
+  })
 }

@@ -56,9 +56,15 @@ spec fn are_cleared(found: [Text], outcomes: Map<ProductName, Outcome>) -> Bool 
   }
 }
 
+// Whether a run is for this product. `named` is the one that `--product` gave, if any.
+pub fn is_selected(product: Str, named: Text?) -> Bool { named is none or named == product }
+
 // The list is removed first and saved last, so a folder that has one holds a finished run.
 // Returns the products whose leftovers were removed, in byte order.
-pub fn write(path: Path, outcomes: Map<ProductName, Outcome>) -> List<Text> {
+//
+// `named` only limits which notices are saved. Any product that's blocked still loses its file and
+// has its cases listed, or it could be released with that file.
+pub fn write(path: Path, outcomes: Map<ProductName, Outcome>, named: Text?) -> List<Text> {
   // A notices file is only saved for a product that's ready, and holds that product's page.
   claim before io.Folder.save(_, name, contents, _, _) {
     name == list_name or any product, outcome in outcomes {
@@ -68,10 +74,17 @@ pub fn write(path: Path, outcomes: Map<ProductName, Outcome>) -> List<Text> {
     }
   }
 
-  // Every product that's ready gets its file.
+  // If a product is named, no other's notices are saved.
+  claim before io.Folder.save(_, name, _, _, _) {
+    if named is some(product) { name == list_name or name == notices_name(product) }
+  }
+
+  // Every product that's ready gets its file, unless another is named.
   claim if succeeds {
     every product, outcome in outcomes {
-      outcome is :blocked(_) or was_saved(notices_name(product))
+      outcome is :blocked(_)
+        or (named is some(other) and other != product)
+        or was_saved(notices_name(product))
     }
   }
 
@@ -155,6 +168,7 @@ pub fn write(path: Path, outcomes: Map<ProductName, Outcome>) -> List<Text> {
 
   for product, outcome in outcomes {
     :ready(notices) = outcome else continue
+    if not is_selected(product, named) { continue }
     folder.save(notices_name(product), documents.notices_text(product, notices))
   }
 
