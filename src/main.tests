@@ -948,3 +948,64 @@ test "what a full run refuses is refused, even if it only concerns another produ
     expect files_in_folder() == before
   })
 }
+
+test "as products are released one at a time, the folder and the summary are the model's" (
+  seed: u32,
+) with scenarios {
+  var rng = random.new(seed)
+  with_tool(
+    () => for _ in 0..4 {
+      (stray, stray_contents) = model.random_stray_file(edit rng)
+      write_file("out/{stray}", stray_contents)
+      var world = model.random_world(edit rng)
+      if rng.below(3) == 0 { world.rename_products(edit rng) }
+      if rng.below(2) == 0 { world.add_rulings(edit rng) }
+      named = world.random_product(edit rng) else continue
+      expected = world.expected_run(files_in_folder(), named)
+      write_file("in.json", world.inventory_json())
+      write_file("strict.json", world.policy_json())
+      write_file("rulings.json", world.rulings_json())
+      expect run_command("{ruled} --product '{named}'")
+        == CommandResult { exit_code: expected.exit_code, stdout: expected.summary }
+      for name, contents in expected.files { expect read_file("out/{name}") == contents }
+      expect io.list_names("out").all(name => expected.files.has(name))
+    }
+  )
+}
+
+test "two releases at once act as if one ran after the other" with scenarios {
+  with_tool(
+    () => check_concurrent(
+      "{each(lenient, strict)} --product app",
+      each("{lenient} --product sdk", strict),
+    )
+  )
+}
+
+test "whatever fails, a release keeps a ready product's file, and one that ends drops a blocked one's"
+    with scenarios {
+  with_tool(() => {
+    write_file("in.json", inventory_of(`"app": {}, "cli": {"ships": ["packer"]}, "sdk": {}`))
+    for name in ["app", "cli", "sdk"] { write_file("out/NOTICES-{name}.txt", "signed off") }
+
+    var exit_code = 0
+    simulate(() => { exit_code = run_command("{strict} --product sdk").exit_code })
+    expect exit_code != 1 and read_file("out/NOTICES-app.txt") == "signed off"
+    if exit_code == 0 or read_file("out/UNRESOLVED.txt") is not none {
+      expect read_file("out/NOTICES-sdk.txt") == old_notices("sdk")
+      expect read_file("out/NOTICES-cli.txt") is none
+    }
+  })
+}
+
+test "only a blocked product's obstacle stops another's release" with scenarios {
+  with_tool(() => {
+    write_file("out/NOTICES-sdk.txt/inside", "mine")
+    expect run_command("{lenient} --product app")
+      == CommandResult { stdout: "app: credited 1 component in NOTICES-app.txt\n" }
+    expect run_command("{strict} --product app") == CommandResult {
+      exit_code: 3,
+      stderr: "notices: the output is incomplete: out/NOTICES-sdk.txt: the folder isn't empty\n",
+    }
+  })
+}

@@ -280,18 +280,22 @@ fn World.leftover_of(self, file: Str, contents: Str) -> Text? {
   if file == "NOTICES-{name}.txt" and not @product_names.has(name) { name } else { none }
 }
 
-// `before` has the files that are in the folder when the run starts.
-pub fn World.expected_run(self, before: Map<Text, Text> = Map()) -> Expected {
-  var summary = "", files = Map<Text, Text?>(), sections = List<Text>()
+// `before` has the files that are in the folder when the run starts, and `named` is what
+// `--product` gives.
+pub fn World.expected_run(self, before: Map<Text, Text> = Map(), named: Text? = none) -> Expected {
+  var summary = "", files = Map<Text, Text?>(), sections = List<Text>(), exit_code: u8 = 0
   for file, contents in before { files[file] = contents }
   for product, name in @product_names {
     file = "NOTICES-{name}.txt"
+    is_other = named is some(released) and released != name
     if @expected_cases(product) is some(section) {
-      count = @shipped(product).count(at => @problem(product, at) is not none)
-      summary += "{name}: BLOCKED by {components(count)}, see UNRESOLVED.txt\n"
       files[file] = none
       sections.push(section)
-    } else {
+      if is_other { continue }
+      count = @shipped(product).count(at => @problem(product, at) is not none)
+      summary += "{name}: BLOCKED by {components(count)}, see UNRESOLVED.txt\n"
+      exit_code = 1
+    } else if not is_other {
       summary += "{name}: credited {components(@shipped(product).size)} in {file}\n"
       files[file] = @expected_file(product)
     }
@@ -305,7 +309,7 @@ pub fn World.expected_run(self, before: Map<Text, Text> = Map()) -> Expected {
   for ruling in @rulings { summary += "ruling {ruling.name}: {@usage(ruling)}\n" }
 
   files["UNRESOLVED.txt"] = sections.join("\n")
-  Expected { exit_code: if sections.is_empty() { 0 } else { 1 }, summary, files }
+  Expected { exit_code, summary, files }
 }
 
 fn links_json(parts: [Int]) -> Text { json.encode(parts.map(at => copy part_names[at])) }
@@ -522,6 +526,11 @@ pub fn World.rename_products(edit self, edit rng: random.Rng) {
   rng.shuffle(edit names)
   @products.truncate(rng.below(@products.size + 1))
   @product_names = names[..@products.size].map(name => random_case(edit rng, name))
+}
+
+// Returns one of the products' names, if there are any.
+pub fn World.random_product(self, edit rng: random.Rng) -> Text? {
+  if @product_names.is_empty() { none } else { random_of(edit rng, @product_names) }
 }
 
 // Returns the name and the contents of a notices file, in which any part may be a little off.
