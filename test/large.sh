@@ -56,3 +56,8 @@ test "$(grep -c '^    Read by ruling f' out/UNRESOLVED.txt)" = 150000
 test "$(grep -c '^ruling f[0-9]*: used in bad, p0, p1, p2$' summary)" = 50000
 test "$(grep -c '^ruling e[0-9]*: used in p0$' summary)" = 50000
 grep -qx 'ruling tool: stale' summary
+
+# Naming p0 gives the same file, list and rulings' lines, and the blocked products don't fail it.
+"$PROGRAM" fonts.json --policy policy.json --rulings rulings.json --out one --product p0 > alone
+diff -r out one
+grep -v ': BLOCKED by ' summary | cmp - alone
