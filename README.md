@@ -11,6 +11,20 @@ The example has one product that's ready and one that's blocked:
     desktop: credited 2 components in NOTICES-desktop.txt
     sdk: BLOCKED by 1 component, see UNRESOLVED.txt
 
+## Releasing one product
+`--product NAME` writes the notices of just that product. Another's cases don't make it exit with 1:
+
+    tmp/main example/inventory.json --policy example/policy.json --out tmp/notices --product desktop
+
+    desktop: credited 2 components in NOTICES-desktop.txt
+
+- NAME must be a product's name in the inventory exactly, in case too, or the run is refused.
+- That product gets the same file or cases, and the same summary line, as in a full run.
+- The other products get no summary line and no new file. Their files stay as they are, even if
+  they're out of date, but **one that's blocked still loses its file.**
+- `UNRESOLVED.txt` has every product's cases, so it needn't be empty after exit 0.
+- Leftovers, the rulings' lines and the input that's refused are as in a full run.
+
 ## Resolving a case
 `UNRESOLVED.txt` says what's wrong:
 
@@ -106,9 +120,9 @@ The run is refused, naming a ruling at fault, for:
   and license
 
 ## The output
-Each product gets `NOTICES-PRODUCT.txt`, unless it's blocked, which also removes its earlier file.
-`UNRESOLVED.txt` says what blocks each product, and is empty if nothing does. A product is blocked by
-a shipped component that:
+In a full run each product gets `NOTICES-PRODUCT.txt`, unless it's blocked, which also removes its
+earlier file. `UNRESOLVED.txt` says what blocks each product, and is empty if nothing does. A product
+is blocked by a shipped component that:
 - has no acceptable choice, no license, or a license that can't be read
 - isn't in the inventory, or has a stale finding
 - lacks the text of a chosen license, or has a text for a license that it doesn't offer
@@ -125,8 +139,8 @@ left alone, such as a handwritten file, a copy under another name, a folder or a
 
 | Exit code | Meaning |
 |-|-|
-| 0 | Every product has its file. |
-| 1 | Some product is blocked. The others have their files. |
+| 0 | Every product has its file. With `--product`, the named one has. |
+| 1 | Some product is blocked. The others have their files. With `--product`, the named one is blocked. |
 | 2 | An option or an input file is wrong. Nothing was changed. |
 | 3 | The output couldn't be written, or the folder couldn't be cleared of leftovers. Don't release from that folder. |
 | 101 | The summary couldn't be printed, or the program crashed. |
@@ -161,15 +175,20 @@ Proved of the output:
   lines, its licenses and their texts' numbers. Then it has each text once, whole and under that
   number, and nothing else. A text's heading names only licenses that use it.
 - A notices file is only saved for a product that isn't blocked, and holds that product's own credits.
-- Every blocked product's earlier file and every leftover is removed before anything is saved. No other
-  file is removed, apart from `UNRESOLVED.txt`. If removing that succeeds, even a run that then fails
-  tries to remove every blocked product's file, and every leftover that it found.
+  What it holds doesn't depend on `--product`.
+- With `--product`, no other product's notices are saved, and no file changes unless the inventory has
+  a product of exactly that name.
+- With or without `--product`, every blocked product's earlier file and every leftover is removed before
+  anything is saved. No other file is removed, apart from `UNRESOLVED.txt`. If removing that succeeds,
+  even a run that then fails tries to remove every blocked product's file, and every leftover that it
+  found.
 - A file is taken for a leftover just when it is one, provided that no other program changes the
   folder during the run.
 - The old `UNRESOLVED.txt` is removed before anything else is removed or saved, and nothing is saved
   after the new one.
 - A run that gets as far as its inputs, and can print its summary, exits with 0 just when no product
-  is blocked and every file was saved.
+  is blocked and every file was saved. With `--product`, that's when the named product isn't blocked,
+  and its file and `UNRESOLVED.txt` were saved.
 
 The rest is only tested:
 - **Reading the options, the JSON and the license names in it.** That a name or a copyright line is
@@ -183,7 +202,7 @@ The rest is only tested:
 - What counts as blank, which is tried for every character. A blank text is a missing one.
 - The order of credits and licenses, and that a text's heading leaves no license out.
 - The files' names and folder, the printed summary, and which of the exit codes 1, 2 and 3 is given.
-- That no input is overwritten.
+- That no input is overwritten, and that `--product` refuses all that a full run does.
 - That the search for leftovers goes on past a file that can't be read, and that a folder that can't
   be listed still loses its blocked products' files.
 - What's left after a crash, a disk fault or two runs at once.
@@ -191,9 +210,10 @@ The rest is only tested:
 A slow model checks the whole command's files, summary and exit code on random inventories of up to
 three products. It draws expressions with chains, `WITH` and `+`, names that differ only in case, and
 each kind of problem that blocks a product, with and without rulings of each kind. It also renames and
-drops products between runs, and adds leftovers and files that nearly are.
+drops products between runs, releases them one at a time, and adds leftovers and files that nearly are.
 
 An inventory of 50,000 components (56 MB) and four products takes one to two seconds and 180 MB.
 Every product is decided before any file is written, so a run also needs about as much memory as all
 its files come to. 100 products with 480 MB of files take 580 MB. With three rulings for each of 50,000
-components, a run takes one to four seconds, by the policy's length, and 250 MB.
+components, a run takes one to four seconds, by the policy's length, and 250 MB. `--product` still
+decides every product, so it needs about as much memory as a full run.
