@@ -147,26 +147,30 @@ left alone, such as a handwritten file, a copy under another name, a folder or a
 | 141 | The summary went to a closed pipe, whether or not a product is blocked. |
 
 ## What's proved, and what's tested
-The proofs start from the JSON of the inventory and the rulings as it was decoded, and from the license
-texts, the policy and the license expressions as they were parsed. They stop at the calls that save and
-remove files, and don't rule out a crash.
+The proofs cover the work between reading the inputs and asking the system to save or remove a file.
+They take it as given that the inputs were read correctly, and don't rule out a crash.
 
-Proved of the credits that are worked out for a product:
+They're about a notices file at the time that it's written. One that `--product` leaves alone may lack
+a new component, or name a license that has since been forbidden.
+
+Proved of a product's credits:
 - They cover all that the product's `ships` links lead to, and nothing else. Each component is there
   exactly once, with all its copyright lines.
-- No credit names a forbidden license, whatever the rulings say, or lists a license twice. The ones
-  that it names satisfy the component's offer, and are the one best acceptable choice.
-- The offer is the component's `license` field, unless its own finding, or else a spelling, was made
-  for exactly that field. Then it's that ruling's `means`.
+- No credit names a forbidden license, whatever the rulings say. But `A+` and `A WITH B` are licenses
+  of their own, so forbidding `A` forbids neither.
+- A credit lists each of its licenses once, and they're the best acceptable choice that the component
+  offers.
+- What a component offers is its `license` field, or the `means` of a ruling that was made for exactly
+  that field. Its own finding comes before a spelling.
 - Each credited license is in `prefer`, or is allowed by an exception that names that component, its
   present field and that product. An allowed license ranks after all of `prefer`, whose order stays.
 - A shipped component blocks the product, and is among its cases, just when it has no acceptable
   choice, lacks the text of a chosen license, or has a text for a license that it doesn't offer.
   One with no entry, no readable license or a stale finding has no acceptable choice. Nothing else
   blocks a product, so a license that isn't chosen needs no text.
-- Each chosen license points to a text that has the same words, in the same order, as the one that
-  was given. There's no other text, and no two differ only in spaces, tabs, line breaks and form
-  feeds.
+- Each chosen license points to a text with the same words, in the same order, as the component's own
+  text for it, or else the standard one. There's no other text, and no two differ only in spaces,
+  tabs, line breaks and form feeds.
 - A ruling loses none of a component's own texts, and never moves one that's for a license that the
   policy lists.
 
@@ -179,20 +183,22 @@ Proved of the output:
 - With `--product`, no other product's notices are saved, and no file changes unless the inventory has
   a product of exactly that name.
 - With or without `--product`, every blocked product's earlier file and every leftover is removed before
-  anything is saved. No other file is removed, apart from `UNRESOLVED.txt`. If removing that succeeds,
-  even a run that then fails tries to remove every blocked product's file, and every leftover that it
-  found.
+  anything is saved. No other file is removed, apart from `UNRESOLVED.txt`.
 - A file is taken for a leftover just when it is one, provided that no other program changes the
   folder during the run.
 - The old `UNRESOLVED.txt` is removed before anything else is removed or saved, and nothing is saved
   after the new one.
-- A run that gets as far as its inputs, and can print its summary, exits with 0 just when no product
-  is blocked and every file was saved. With `--product`, that's when the named product isn't blocked,
-  and its file and `UNRESOLVED.txt` were saved.
+- Once the old `UNRESOLVED.txt` is gone, even a run that fails tries to remove every blocked product's
+  file, and every leftover that it found.
+- A run that gets as far as reading its inputs exits with 0 only if no product is blocked and every
+  file was saved. With `--product`, exit 0 means that the named product isn't blocked, and that its
+  file and `UNRESOLVED.txt` were saved.
 
 The rest is only tested:
-- **Reading the options, the JSON and the license names in it.** That a name or a copyright line is
-  one line is checked at run time, as it's read.
+- **That good input gets its files and exit 0.** No proof says that a run isn't refused, or doesn't
+  fail, without cause.
+- **Reading the inputs:** the options, the JSON, the policy's two lists, and which license and component
+  each text belongs to. That a name or a copyright line is one line is checked as it's read.
 - **What a license expression means.** The parser is compared with a second one on every sequence of
   up to seven names, operators and parentheses, and the model below draws longer ones.
 - **What's said of a blocked product:** each reason, who ships the component, and the contents of
