@@ -1009,3 +1009,62 @@ test "only a blocked product's obstacle stops another's release" with scenarios 
     }
   })
 }
+
+// Writes an inventory in which sdk, web and cli are blocked, and desktop and agent are ready.
+fn write_five_products() {
+  write_case(
+    `
+      "sdk": {"ships": ["zip", "chart"]}, "desktop": {"ships": ["zip"]},
+      "web": {"ships": ["packer"]}, "cli": {"ships": ["packer", "chart"]},
+      "agent": {"ships": ["zip"]}
+      `,
+    `
+      "zip": {"license": "MIT"}, "chart": {"license": "MPL-2.0"},
+      "packer": {"license": "GPL-3.0-only"}
+      `,
+    `"L-1": {"written": "MIT License", "means": "MIT", why}`,
+  )
+}
+
+test "a release names the other products whose files it removed, and says so once" with scenarios {
+  with_tool(() => {
+    write_five_products()
+    for name in ["sdk", "cli", "agent", "old"] {
+      write_file("out/NOTICES-{name}.txt", old_notices(name))
+    }
+
+    expect run_command("{ruled} --product desktop") == CommandResult {
+      stdout: """
+        desktop: credited 1 component in NOTICES-desktop.txt
+        sdk: BLOCKED by 1 component, removed NOTICES-sdk.txt
+        cli: BLOCKED by 2 components, removed NOTICES-cli.txt
+        old: not in the inventory, removed NOTICES-old.txt
+        ruling L-1: unused
+
+        """,
+    }
+
+    expect io.list_names("out") == ["NOTICES-agent.txt", "NOTICES-desktop.txt", "UNRESOLVED.txt"]
+    expect read_file("out/NOTICES-agent.txt") == old_notices("agent")
+    expect run_command("{strict} --product desktop")
+      == CommandResult { stdout: "desktop: credited 1 component in NOTICES-desktop.txt\n" }
+  })
+}
+
+test "a named product that's blocked has its usual line, ahead of the others'" with scenarios {
+  with_tool(() => {
+    write_five_products()
+    write_file("out/NOTICES-sdk.txt", "Signed off by hand.\n")
+    write_file("out/NOTICES-cli.txt", old_notices("cli"))
+    expect run_command("{strict} --product cli") == CommandResult {
+      exit_code: 1,
+      stdout: """
+        cli: BLOCKED by 2 components, see UNRESOLVED.txt
+        sdk: BLOCKED by 1 component, removed NOTICES-sdk.txt
+
+        """,
+    }
+
+    expect io.list_names("out") == ["UNRESOLVED.txt"]
+  })
+}
