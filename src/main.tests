@@ -1068,3 +1068,80 @@ test "a named product that's blocked has its usual line, ahead of the others'" w
     expect io.list_names("out") == ["UNRESOLVED.txt"]
   })
 }
+
+// Returns the files that a summary says were removed.
+fn said_removed(summary: Str) -> List<Text> {
+  summary.lines().filter_map(line => copy (try line.cut_text(", removed ").1)).sorted()
+}
+
+// Returns the names that the folder had before, and now lacks.
+fn gone_of(before: [Text]) -> List<Text> {
+  now = io.list_names("out")
+  before.filter(name => not now.has(name))
+}
+
+type Occupant = nothing | notices | handwritten | link | link_to_nothing | empty_folder
+
+fn Occupant.put_in_place_of(self, product: Str) {
+  place: Path = "out/NOTICES-{product}.txt"
+  match self {
+    :nothing => {}
+    :notices => io.save(place, old_notices(product))
+    :handwritten => io.save(place, "Signed off.\n")
+    :link => file_details.make_symlink("../in.json", place)
+    :link_to_nothing => file_details.make_symlink("nothing", place)
+    :empty_folder => io.make_folders(place)
+  }
+}
+
+test "a release says that it removed just what has gone, whatever was in the folder" (
+  occupants: [Occupant; 5],
+  ignores_case: Bool,
+) with scenarios {
+  with_tool(() => {
+    scenarios.main_host().edit_disk(disk => { disk.ignores_case = ignores_case })
+    write_five_products()
+    io.make_folders("out")
+    for at, product in ["sdk", "web", "cli", "agent", "old"] {
+      occupants[at].put_in_place_of(product)
+    }
+
+    // On a disk that ignores case, this leftover is in sdk's place too.
+    if occupants[0] == :nothing { Occupant.notices.put_in_place_of("SDK") }
+
+    before = io.list_names("out")
+    result = run_command("{strict} --product desktop")
+    expect result.exit_code == 0 and said_removed(result.stdout) == gone_of(before)
+  })
+}
+
+// Runs a command in which the disk fails this call, counting from 0. Returns none if the command
+// ended before it made that many.
+fn run_failing(command: Str, call: Int) -> CommandResult? {
+  scenarios.main_host().edit_disk(disk => { disk.failing_calls = [call] })
+  result = run_command(command)
+  var has_failed = false
+  scenarios.main_host().edit_disk(disk => {
+    has_failed = disk.failing_calls.is_empty()
+    disk.failing_calls = []
+  })
+
+  if has_failed { result } else { none }
+}
+
+test "whichever call fails, a release that ends says that it removed just what has gone"
+    with scenarios {
+  with_tool(() => {
+    write_five_products()
+    var call = 0
+    loop {
+      for name in ["sdk", "cli", "old"] { write_file("out/NOTICES-{name}.txt", old_notices(name)) }
+      before = io.list_names("out")
+      result = run_failing("{strict} --product desktop", call) else break
+      if result.exit_code <= 1 { expect said_removed(result.stdout) == gone_of(before) }
+      call += 1
+    }
+
+    expect call > 0
+  })
+}

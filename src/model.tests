@@ -284,6 +284,7 @@ fn World.leftover_of(self, file: Str, contents: Str) -> Text? {
 // `--product` gives.
 pub fn World.expected_run(self, before: Map<Text, Text> = Map(), named: Text? = none) -> Expected {
   var summary = "", files = Map<Text, Text?>(), sections = List<Text>(), exit_code: u8 = 0
+  var others_lost = ""
   for file, contents in before { files[file] = contents }
   for product, name in @product_names {
     file = "NOTICES-{name}.txt"
@@ -291,16 +292,20 @@ pub fn World.expected_run(self, before: Map<Text, Text> = Map(), named: Text? = 
     if @expected_cases(product) is some(section) {
       files[file] = none
       sections.push(section)
-      if is_other { continue }
       count = @shipped(product).count(at => @problem(product, at) is not none)
-      summary += "{name}: BLOCKED by {components(count)}, see UNRESOLVED.txt\n"
-      exit_code = 1
+      if not is_other {
+        summary += "{name}: BLOCKED by {components(count)}, see UNRESOLVED.txt\n"
+        exit_code = 1
+      } else if before.has(file) {
+        others_lost += "{name}: BLOCKED by {components(count)}, removed {file}\n"
+      }
     } else if not is_other {
       summary += "{name}: credited {components(@shipped(product).size)} in {file}\n"
       files[file] = @expected_file(product)
     }
   }
 
+  summary += others_lost
   for name in before.filter_map((file, contents) => @leftover_of(file, contents)).sorted() {
     summary += "{name}: not in the inventory, removed NOTICES-{name}.txt\n"
     files["NOTICES-{name}.txt"] = none
