@@ -1,10 +1,7 @@
 # Notes
 
 ## Open questions about the spec
-- With `--product`, should another product that's now blocked keep its earlier file? The ticket says
-  that the other products' files stay, but rules 5 and 7 say that a blocked product keeps none, and the
-  ticket doesn't lift them. So that file is removed, even if it was signed off, and its cases are listed
-  in `UNRESOLVED.txt`. The summary doesn't mention it.
+None.
 
 ## Rules that must always hold
 Rules 1 to 4 and 6 are about a file as it's written. One that `--product` leaves alone may be out of date.
@@ -27,6 +24,8 @@ Rules 1 to 4 and 6 are about a file as it's written. One that `--product` leaves
 10. A ruling's reason never reaches a notices file.
 11. With `--product`, the named product's file is, byte for byte, the one that a full run would write.
 12. With `--product`, no other product's notices are written.
+13. A `--product` run that exits with 0 or 1 names each other product's file that it removed, and none
+    that it didn't.
 
 ## Other rules
 - A license that the policy doesn't list isn't acceptable, unless an exception allows it. One
@@ -78,7 +77,8 @@ Rules 1 to 4 and 6 are about a file as it's written. One that `--product` leaves
   removed, the other removals are still tried. The run then saves nothing, and exits with 3. It reports
   the first failure and prints no summary, so it doesn't name the leftovers that it did remove.
 - With `--product`, a blocked product's file that can't be removed gives exit 3 too, whichever product
-  it is. And the run is refused if an input is in the place of any product's file.
+  it is. So does another's if the disk can't say whether it's there, though its removal is still tried.
+  And the run is refused if an input is in the place of any product's file.
 - A product's name that looks like an option has to be joined to it, as in `--product=-lite`.
 - A run that's refused, or that fails before it has removed `UNRESOLVED.txt`, changes no file.
 - No link in the output folder is followed. One in place of a blocked product's file is removed, and

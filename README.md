@@ -20,8 +20,13 @@ The example has one product that's ready and one that's blocked:
 
 - NAME must be a product's name in the inventory exactly, in case too, or the run is refused.
 - That product gets the same file or cases, and the same summary line, as in a full run.
-- The other products get no summary line and no new file. Their files stay as they are, even if
-  they're out of date, but **one that's blocked still loses its file.**
+- The other products get no new file. Their files stay as they are, even if they're out of date, but
+  **one that's blocked still loses its file.** A link or an empty folder in its place counts as its file.
+- Another product only gets a summary line if this run removed its file. Those lines come after the
+  named product's and before the leftovers', in inventory order:
+
+      sdk: BLOCKED by 2 components, removed NOTICES-sdk.txt
+
 - `UNRESOLVED.txt` has every product's cases, so it needn't be empty after exit 0.
 - Leftovers, the rulings' lines and the input that's refused are as in a full run.
 

@@ -8,7 +8,7 @@ import ./inputs { Inputs }
 import ./inventory as inventories { Line, ProductName }
 import ./mistake { Mistake }
 import ./notices { Outcome, are_decided }
-import ./output
+import ./output { Removed }
 import ./policy as policies
 import ./rulings as all_rulings { Rulings }
 import ./usage { Usage }
@@ -33,8 +33,8 @@ Options is cli.Cli {
 // The ways that a run can fail. Each one holds the message for the user.
 type Failure = bad_input(Text) | write_failed(Text)
 
-// What a finished run did. `leftovers` has the former products whose files it removed.
-data Report { outcomes: Map<ProductName, Outcome>, leftovers: List<Text>, usages: Map<Line, Usage> }
+// What a finished run did.
+data Report { outcomes: Map<ProductName, Outcome>, removed: Removed, usages: Map<Line, Usage> }
 
 // Files only change by `output.write`, and only `run` calls that, so their claims cover every
 // change.
@@ -74,7 +74,7 @@ fn run(options: Options) -> Report {
   claim if succeeds {
     last output.write(_, written, _) returned removed
       and identical(written, result.outcomes)
-      and removed == result.leftovers
+      and identical(removed, result.removed)
   }
 
   inventory = load(options.inventory, source => inventories.parse(source))
@@ -92,14 +92,14 @@ fn run(options: Options) -> Report {
   inputs = Inputs { inventory, policy: Frozen.of(policy), rulings }
   outcomes = notices.decide_all(inputs)
   usages = usage.of_rulings(inputs)
-  leftovers = save(options, outcomes) catch io.Error(e) {
+  removed = save(options, outcomes) catch io.Error(e) {
     fail Failure.write_failed("the output is incomplete: {e.unquoted()}")
   }
 
-  Report { outcomes, leftovers, usages }
+  Report { outcomes, removed, usages }
 }
 
-fn save(options: Options, outcomes: Map<ProductName, Outcome>) -> List<Text> {
+fn save(options: Options, outcomes: Map<ProductName, Outcome>) -> Removed {
   files: List<cli.File?> = [options.inventory, options.policy, options.rulings]
   for file in files {
     input = file else continue
@@ -111,10 +111,13 @@ fn save(options: Options, outcomes: Map<ProductName, Outcome>) -> List<Text> {
   output.write(options.out.path(), outcomes, options.product)
 }
 
+fn components(count: Int) -> Text { count.with_noun("component", "components") }
+
 fn summary(product: ProductName, outcome: Outcome) -> Text {
   match outcome {
-    :ready(ready) => "{product}: credited {ready.credits.size.with_noun("component", "components")} in {output.notices_name(product)}"
-    :blocked(cases) => "{product}: BLOCKED by {cases.size.with_noun("component", "components")}, see {output.list_name}"
+    :ready(ready) =>
+      "{product}: credited {components(ready.credits.size)} in {output.notices_name(product)}"
+    :blocked(cases) => "{product}: BLOCKED by {components(cases.size)}, see {output.list_name}"
   }
 }
 
@@ -145,7 +148,7 @@ fn main() -> u8 {
   }
 
   options = cli.read<Options>("notices", reject_repeats: true) catch e { return cli.report(e) }
-  Report { outcomes, leftovers, usages } = run(options) catch failure {
+  Report { outcomes, removed, usages } = run(options) catch failure {
     return match failure {
       :bad_input(message) => report_error(2, message)
       :write_failed(message) => report_error(3, message)
@@ -156,7 +159,15 @@ fn main() -> u8 {
     if output.is_selected(product, options.product) { Console.print(summary(product, outcome)) }
   }
 
-  for product in leftovers {
+  for product, outcome in outcomes {
+    if outcome is :blocked(cases) and removed.others.has(product) {
+      Console.print(
+        "{product}: BLOCKED by {components(cases.size)}, removed {output.notices_name(product)}"
+      )
+    }
+  }
+
+  for product in removed.leftovers {
     Console.print("{product}: not in the inventory, removed {output.notices_name(product)}")
   }
 

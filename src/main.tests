@@ -875,7 +875,9 @@ test "another product's case doesn't fail the run, but is listed and costs it it
   with_tool(() => {
     write_release(["font"], ["zip", "packer"])
     if had_file { write_file("out/NOTICES-sdk.txt", old_notices("sdk")) }
-    expect run_command("{strict} --product desktop") == CommandResult { stdout: desktop_credited }
+    lost = if had_file { "sdk: BLOCKED by 1 component, removed NOTICES-sdk.txt\n" } else { "" }
+    expect run_command("{strict} --product desktop")
+      == CommandResult { stdout: desktop_credited + lost }
     expect io.list_names("out") == ["NOTICES-desktop.txt", "UNRESOLVED.txt"]
     expect read_file("out/UNRESOLVED.txt") == packer_blocks_sdk
   })

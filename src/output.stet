@@ -29,6 +29,10 @@ spec fn tried_to_remove(name: Str) -> Bool {
   was_removed(name) or any io.Folder.remove(_, tried, _) failed _ { tried == name }
 }
 
+spec fn was_seen(name: Str, is_there: Bool) -> Bool {
+  any io.Folder.exists(_, seen) returned answer { seen == name and answer == is_there }
+}
+
 // Whether a look at this product's file showed it to be a leftover.
 spec fn is_leftover(product: Str, outcomes: Map<ProductName, Outcome>) -> Bool {
   not outcomes.has(product) and any holds_notices(_, seen) returned true { seen == product }
@@ -59,12 +63,17 @@ spec fn are_cleared(found: [Text], outcomes: Map<ProductName, Outcome>) -> Bool 
 // Whether a run is for this product. `named` is the one that `--product` gave, if any.
 pub fn is_selected(product: Str, named: Text?) -> Bool { named is none or named == product }
 
+// The products that lost a file, apart from those that the run was for.
+pub data Removed {
+  others: Set<Text>,      // These are blocked.
+  leftovers: List<Text>,  // These aren't in the inventory. They're in byte order.
+}
+
 // The list is removed first and saved last, so a folder that has one holds a finished run.
-// Returns the products whose leftovers were removed, in byte order.
 //
 // `named` only limits which notices are saved. Any product that's blocked still loses its file and
 // has its cases listed, or it could be released with that file.
-pub fn write(path: Path, outcomes: Map<ProductName, Outcome>, named: Text?) -> List<Text> {
+pub fn write(path: Path, outcomes: Map<ProductName, Outcome>, named: Text?) -> Removed {
   // A notices file is only saved for a product that's ready, and holds that product's page.
   claim before io.Folder.save(_, name, contents, _, _) {
     name == list_name or any product, outcome in outcomes {
@@ -110,7 +119,24 @@ pub fn write(path: Path, outcomes: Map<ProductName, Outcome>, named: Text?) -> L
   }
 
   claim not was_removed(list_name) or remove_leftovers returned _
-  claim if succeeds { are_cleared(result, outcomes) }
+  claim if succeeds { are_cleared(result.leftovers, outcomes) }
+
+  // The result names just the other products that had a file, and lost it.
+  claim if succeeds {
+    every product in result.others {
+      outcomes.get(product) is some(:blocked(_))
+        and not is_selected(product, named)
+        and was_removed(notices_name(product))
+    }
+  }
+
+  claim if succeeds {
+    every product, outcome in outcomes {
+      outcome is :ready(_)
+        or is_selected(product, named)
+        or was_seen(notices_name(product), result.others.has(product))
+    }
+  }
 
   // Nothing is removed before the list.
   claim before io.Folder.remove(_, name, _) { name == list_name or was_removed(list_name) }
@@ -151,7 +177,7 @@ pub fn write(path: Path, outcomes: Map<ProductName, Outcome>, named: Text?) -> L
   // can't be removed doesn't keep the others. Leftovers come first, or on a disk that ignores case
   // one could go unreported, as a blocked product's file.
   leftovers = remove_leftovers(folder, outcomes, edit first_failure)
-  var blocked = Map<Text, List<Case>>()
+  var blocked = Map<Text, List<Case>>(), others = Set<Text>()
   for product, outcome in outcomes {
     invariant first_failure is not none or are_cleared(leftovers, outcomes)
 
@@ -159,7 +185,24 @@ pub fn write(path: Path, outcomes: Map<ProductName, Outcome>, named: Text?) -> L
       _rest.has(done) or its_outcome is :ready(_) or was_removed(notices_name(done))
     }
 
+    invariant every done in others { not _rest.has(done) }
+    invariant first_failure is not none or every done, its_outcome in outcomes {
+      _rest.has(done)
+        or its_outcome is :ready(_)
+        or is_selected(done, named)
+        or was_seen(notices_name(done), others.has(done))
+    }
+
     :blocked(cases) = outcome else continue
+    if not is_selected(product, named) {
+      had_file = folder.exists(notices_name(product)) catch e {
+        first_failure = first_failure else e
+        false
+      }
+
+      if had_file { others.add(product) }
+    }
+
     folder.remove(notices_name(product)) catch e { first_failure = first_failure else e }
     blocked[product] = cases
   }
@@ -173,7 +216,7 @@ pub fn write(path: Path, outcomes: Map<ProductName, Outcome>, named: Text?) -> L
   }
 
   folder.save(list_name, documents.unresolved_text(blocked))
-  leftovers
+  Removed { others, leftovers }
 }
 
 fn remove_leftovers(

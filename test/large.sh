@@ -61,3 +61,10 @@ grep -qx 'ruling tool: stale' summary
 "$PROGRAM" fonts.json --policy policy.json --rulings rulings.json --out one --product p0 > alone
 diff -r out one
 grep -v ': BLOCKED by ' summary | cmp - alone
+
+# Another product is only named if it loses a file.
+echo 'signed off' > one/NOTICES-p2.txt
+"$PROGRAM" fonts.json --policy policy.json --rulings rulings.json --out one --product p0 > again
+diff -r out one
+awk '{ print } NR == 1 { print "p2: BLOCKED by 50,000 components, removed NOTICES-p2.txt" }' alone \
+  | cmp - again
