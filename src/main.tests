@@ -784,6 +784,14 @@ test "a ruling that's refused is named, and no file changes" with scenarios {
       "L-42: gpl-3.0-only is forbidden, so it needs a finding, which names its component",
     ),
     (
+      `"comma": {"written": "GPL-3.0-only, MIT", "means": "MIT", why}`,
+      "comma: GPL-3.0-only is forbidden, so it needs a finding, which names its component",
+    ),
+    (
+      `"comma": {"written": "MIT, gpl-3.0-only.", "means": "MIT", why}`,
+      "comma: gpl-3.0-only is forbidden, so it needs a finding, which names its component",
+    ),
+    (
       `"L-43": {"component": "packer", "written": "GPL-3.0-only", "means": "MIT"}`,
       "L-43.reason: line 1: is needed",
     ),
@@ -794,6 +802,35 @@ test "a ruling that's refused is named, and no file changes" with scenarios {
     expect run_command(ruled)
       == CommandResult { exit_code: 2, stderr: "notices: rulings.json: {message}\n" }
     expect files_in_folder() == Map.of_pairs([("NOTICES-old.txt", old_notices("old"))])
+  })
+}
+
+test "a finding may name a forbidden license, and a spelling may name one that's like it"
+    with scenarios {
+  with_tool(() => {
+    write_case(
+      `"desktop": {"ships": ["packer", "codec", "font"]}`,
+      `
+        "packer": {"license": "GPL-3.0-only/MIT"},
+        "codec": {"license": "LGPL-3.0-only/MIT"},
+        "font": {"license": "GPLv3 or Expat License"}
+        `,
+      `
+        "L-1": {"component": "packer", "written": "GPL-3.0-only/MIT",
+          "means": "GPL-3.0-only OR MIT", why},
+        "L-2": {"written": "LGPL-3.0-only/MIT", "means": "LGPL-3.0-only OR MIT", why},
+        "L-3": {"written": "GPLv3 or Expat License", "means": "GPL-3.0-only OR MIT", why}
+        `,
+    )
+    expect run_command(ruled) == CommandResult {
+      stdout: """
+        desktop: credited 3 components in NOTICES-desktop.txt
+        ruling L-1: used in desktop
+        ruling L-2: used in desktop
+        ruling L-3: used in desktop
+
+        """,
+    }
   })
 }
 
