@@ -477,6 +477,15 @@ fn random_written(edit rng: random.Rng, part: Part) -> Text {
   random_of(edit rng, ["", part.written + " ", part.written.upper_ascii()])
 }
 
+// In a field that can't be read, `Orb+` and `Orb WITH Andy` name `Orb` too.
+fn World.names_forbidden(self, part: Part) -> Bool {
+  part.choice.named().any(named => @forbid.any(forbidden => if part.flaw == :ends_in_operator {
+    licenses[named].contains(licenses[forbidden])
+  } else {
+    named == forbidden
+  }))
+}
+
 // Makes work for rulings, by a stricter policy and by parts that share a field of one license. Then
 // draws rulings of each kind, leaving out any that would be refused.
 pub fn World.add_rulings(edit self, edit rng: random.Rng) {
@@ -500,9 +509,7 @@ pub fn World.add_rulings(edit self, edit rng: random.Rng) {
 
   var drawn = List<(Int?, Text, Effect)>(), spelled = Set<Text>()
   for at, part in @parts {
-    names_forbidden = part.choice.named().any(license => @forbid.has(license))
-    can_be_spelled =
-      part.flaw == :ends_in_operator or (part.flaw != :no_license and not names_forbidden)
+    can_be_spelled = part.flaw != :no_license and not @names_forbidden(part)
     if can_be_spelled and not spelled.has(part.written) and rng.below(4) == 0 {
       spelled.add(part.written)
       drawn.push((none, part.written, random_meaning(edit rng)))

@@ -1,7 +1,7 @@
 // The recorded decisions that resolve cases, and reading them from their file.
 import json { Json }
 import ./inventory { Line, looks_blank }
-import ./license { Key, parse_license, parse_offer }
+import ./license { Key, mentions, parse_license, parse_offer }
 import ./mistake { Mistake }
 import ./policy { Policy }
 
@@ -68,6 +68,20 @@ spec fn Rulings.keeps_finding(self, name: Line, entry: Entry) -> Bool {
   }
 }
 
+// Whether a license field names this license. One that can't be read does if the name is anywhere
+// in it, in any case and spacing, and isn't part of a longer word.
+spec fn names_license(written: Str, key: Key) -> Bool {
+  if parse_offer(written) returns offer { return mentions(offer, key) }
+  text = written.word_list().join(" ").map(byte => byte.lower_ascii())
+  any at in 0..=text.size { stands_alone(text, key, at) }
+}
+
+spec fn stands_alone(text: [u8], name: [u8], at: Int) -> Bool {
+  appears_at(text, name, at)
+    and text.get(at - 1) is not some('a'..='z' | 'A'..='Z' | '0'..='9')
+    and text.get(at + name.size) is not some('a'..='z' | 'A'..='Z' | '0'..='9')
+}
+
 pub fn parse(source: [u8], policy: Policy) -> Rulings {
   claim if succeeds {
     mistake.decode<Map<Line, Entry>>(source) returns given and result.are_from(given)
@@ -77,6 +91,13 @@ pub fn parse(source: [u8], policy: Policy) -> Rulings {
   claim if succeeds {
     mistake.decode<Map<Line, Entry>>(source) returns given
       and every name, entry in given { result.keeps_finding(name, entry) }
+  }
+
+  // A forbidden license can't be spelled away.
+  claim if succeeds {
+    every written, _ in result.spellings {
+      every key in policy.forbidden { not names_license(written, key) }
+    }
   }
 
   var rulings = Rulings.new()

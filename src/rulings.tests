@@ -1,8 +1,9 @@
+import random
 import ./policy as policies
 
 // Returns why these rulings are refused. Each has `why` in place of its reason.
-fn mistake_in(rulings: Str) -> Text? {
-  policy = policies.parse(`{"prefer": ["MIT"], "forbid": ["GPL"]}`)
+fn mistake_in(rulings: Str, forbid: Str = `["GPL"]`) -> Text? {
+  policy = policies.parse(`{"prefer": ["MIT"], "forbid": ` + forbid + "}")
   _ = parse("\{{rulings.replace("why", `"reason": "Checked."`)}}", policy) catch e {
     return e.message
   }
@@ -54,6 +55,78 @@ test "a spelling can't stand for a blank license, or a forbidden one" {
   expect mistake_in(spelling_of(each("gpl", " (gpl)", "MIT OR gpl", "A AND (B OR gpl)")))
     == "L-1: gpl is forbidden, so it needs a finding, which names its component"
   expect mistake_in(spelling_of(each("GPL/MIT", "GPL+", "GPL WITH Extra"))) is none
+}
+
+// Each of these is a license's name, or part of one, or what may come beside one.
+const pieces: List<Text> = [
+  "GPL",
+  "gpl",
+  "L",
+  "2",
+  "x-x",
+  "X",
+  "-",
+  "+",
+  ".",
+  "_",
+  "é",
+  "/",
+  "(",
+  " ",
+  "\n\t ",
+  "\u{a0}",
+  "Orb",
+  "ORB with Andy",
+  "Orb \r\n WITH  andy",
+  "OrbWITH Andy",
+  " OR ",
+]
+
+// Returns every part of the text that has no letter or digit beside it, with single spaces.
+fn phrases_in(text: Str) -> Set<Text> {
+  chars = text.char_list()
+  var phrases = Set<Text>()
+  for start in 0..chars.size {
+    var phrase = ""
+    for last in start..chars.size {
+      phrase.push_char(chars[last])
+      beside = [chars.get(start - 1), chars.get(last + 1)]
+      if beside.any(c => c is some('a'..='z' | 'A'..='Z' | '0'..='9')) { continue }
+      phrases.add(phrase.upper_ascii().words().list().join(" "))
+    }
+  }
+
+  phrases
+}
+
+test "a spelling that can't be read is refused just when a forbidden name stands in it" {
+  forbidden: List<Text> = ["GPL", "X-X", "ORB+", "ORB WITH ANDY"]
+  var rng = random.new(3), refused_count = 0, accepted_count = 0
+  for _ in 0..5000 {
+    count = 1 + rng.below(6)
+    written = List.filled_by(count, _ => copy pieces[rng.below(pieces.size)]).join("")
+    is_readable = {
+      _ = parse_offer(written)
+      true
+    } catch _ {
+      false
+    }
+
+    if is_readable or looks_blank(written) { continue }
+
+    said = mistake_in(spelling_of(written), json.encode(forbidden))
+    if phrases_in(written).has_any(Set.of(forbidden)) {
+      expect said is some(message)
+        and message.starts_with("L-1: ")
+        and message.contains("forbidden")
+      refused_count += 1
+    } else {
+      expect said is none
+      accepted_count += 1
+    }
+  }
+
+  expect refused_count >= 500 and accepted_count >= 500
 }
 
 test "two spellings clash only if they're for the same bytes" {
