@@ -26,6 +26,7 @@ Rules 1 to 4 and 6 are about a file as it's written. One that `--product` leaves
 12. With `--product`, no other product's notices are written.
 13. A `--product` run that exits with 0 or 1 names each other product's file that it removed, and none
     that it didn't.
+14. No spelling is accepted whose `written` names a forbidden license. README.md says when it does.
 
 ## Other rules
 - A license that the policy doesn't list isn't acceptable, unless an exception allows it. One
@@ -36,7 +37,8 @@ Rules 1 to 4 and 6 are about a file as it's written. One that `--product` leaves
 - License names and operators ignore case. Component names are matched exactly, so `zlib`, `Zlib` and
   `zlib ` are three components.
 - `A WITH B` is one license, and so is `A+`. The policy has to list each by itself, and what it says of
-  `A` doesn't apply to them. So forbidding `A` forbids neither.
+  `A` doesn't apply to them. So forbidding `A` forbids neither. But in a `written` that can't be read,
+  as in `A+, MIT`, they do name `A`.
 - A license expression with about 1,000 levels of parentheses, or more, counts as unreadable.
 - Spacing means spaces, tabs, line breaks and form feeds. A no-break space isn't spacing, and nor is
   another Unicode space or a vertical tab. "a b" differs from "ab" in its words.

@@ -119,10 +119,14 @@ The run is refused, naming a ruling at fault, for:
 - a name or a reason that's blank or isn't one line
 - an unreadable `means`, or an empty `products`
 - an `allow` that's forbidden, or isn't one license
-- a spelling whose `written` is blank, or is a readable expression that names a forbidden license, since
-  those need a finding
+- a spelling whose `written` is blank or names a forbidden license, whatever its `means`, since those
+  need a finding
 - two spellings of one `written`, two findings for one component, or two exceptions for one component
   and license
+
+A `written` that can't be read, such as `GPL-3.0-only, MIT`, names a forbidden license if that name
+appears in it, ignoring case and extra spacing, with no ASCII letter or digit right before or after.
+**Another wording, such as `GPLv3`, isn't recognized,** so a spelling of that is accepted.
 
 ## The output
 In a full run each product gets `NOTICES-PRODUCT.txt`, unless it's blocked, which also removes its

@@ -54,7 +54,9 @@ test "a spelling can't stand for a blank license, or a forbidden one" {
     == "L-1: a blank license needs a finding, which names its component"
   expect mistake_in(spelling_of(each("gpl", " (gpl)", "MIT OR gpl", "A AND (B OR gpl)")))
     == "L-1: gpl is forbidden, so it needs a finding, which names its component"
-  expect mistake_in(spelling_of(each("GPL/MIT", "GPL+", "GPL WITH Extra"))) is none
+  expect mistake_in(spelling_of(each("GPL/MIT", "LGPL/GPL", "GPL+, MIT", "MIT OR\tGPL OR")))
+    == "L-1: GPL is forbidden, so it needs a finding, which names its component"
+  expect mistake_in(spelling_of(each("LGPL/MIT", "GPLv3/MIT", "GPL+", "GPL WITH Extra"))) is none
 }
 
 // Each of these is a license's name, or part of one, or what may come beside one.
