@@ -286,6 +286,28 @@ test "a renamed product loses its old file, which is said once" with scenarios {
   })
 }
 
+test "a leftover may begin with one byte-order mark" with scenarios {
+  others: List<(Text, Text)> = [
+    ("NOTICES-copy.txt", "\u{feff}" + old_notices("desktop")),
+    ("NOTICES-twice.txt", "\u{feff}\u{feff}" + old_notices("twice")),
+  ]
+  with_tool(() => {
+    write_file("in.json", inventory_of(`"studio": {"ships": ["zip"]}`))
+    write_file("out/NOTICES-desktop.txt", "\u{feff}" + old_notices("desktop").replace("\n", "\r\n"))
+    for (name, contents) in others { write_file("out/{name}", contents) }
+    expect run_command(strict) == CommandResult {
+      stdout: """
+        studio: credited 1 component in NOTICES-studio.txt
+        desktop: not in the inventory, removed NOTICES-desktop.txt
+
+        """,
+    }
+
+    expect read_file("out/NOTICES-desktop.txt") is none
+    for (name, contents) in others { expect read_file("out/{name}") == contents }
+  })
+}
+
 test "a blocked product keeps no file under its old spelling, on any disk" with scenarios {
   ignores_case = each(false, true)
   with_tool(() => {
