@@ -275,7 +275,7 @@ pub data Expected { exit_code: u8, summary: Text, files: Map<Text, Text?> }
 
 // Returns X, if the file is a leftover of a product named X.
 fn World.leftover_of(self, file: Str, contents: Str) -> Text? {
-  rest = try contents.strip_prefix("Third-party notices for ")
+  rest = try contents.trim_prefix("\u{feff}").strip_prefix("Third-party notices for ")
   (name, some(_)) = rest.replace("\r\n", "\n").cut('\n') else return none
   if file == "NOTICES-{name}.txt" and not @product_names.has(name) { name } else { none }
 }
@@ -551,10 +551,7 @@ pub fn random_stray_file(edit rng: random.Rng) -> (Text, Text) {
   parts: List<(Text, List<Text>)> = [
     ("NOTICES-", ["notices-", "NOTICES", "old-NOTICES-"]),
     (".txt", [".TXT", ".txt.bak", "-1.txt", ""]),
-    (
-      "Third-party notices for ",
-      ["\u{feff}Third-party notices for ", "\nThird-party notices for "],
-    ),
+    (random_of(edit rng, ["", "\u{feff}"]), ["\n", "\u{feff}\u{feff}", " \u{feff}", "\u{feff}\n"]),
     (product, [product.upper_ascii(), product + " ", product + "2", "other"]),
     (random_of(edit rng, ["\n", "\r\n"]), ["", "\r", "\r\r\n"]),
     ("", ["\nIt includes no third-party components.\n", "\0"]),
@@ -565,7 +562,7 @@ pub fn random_stray_file(edit rng: random.Rng) -> (Text, Text) {
     right
   })
 
-  (drawn[0] + product + drawn[1], drawn[2..].join(""))
+  (drawn[0] + product + drawn[1], drawn[2] + "Third-party notices for " + drawn[3..].join(""))
 }
 
 test "a product's file, or what blocks it, matches the model" {

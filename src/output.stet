@@ -280,8 +280,14 @@ spec fn is_regular_file(name: Str) -> Bool {
   any io.Folder.stat(_, seen) returned some(stat) { seen == name and stat.kind == :file }
 }
 
-// A line has no LF in it, and a CR before its LF is part of its ending.
+// One UTF-8 byte-order mark may come before the first line.
 spec fn has_first_line(contents: [u8], line: [u8]) -> Bool {
+  starts_with_line(contents, line)
+    or (contents.starts_with([0xef, 0xbb, 0xbf]) and starts_with_line(contents[3..], line))
+}
+
+// A line has no LF in it, and a CR before its LF is part of its ending.
+spec fn starts_with_line(contents: [u8], line: [u8]) -> Bool {
   not line.has('\n')
     and (contents.starts_with(line + "\r\n")
       or (contents.starts_with(line + "\n") and not line.ends_with("\r")))
