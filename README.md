@@ -139,7 +139,8 @@ is blocked by a shipped component that:
 **Each inventory needs its own output folder,** because a run removes the notices of products that
 its inventory doesn't have. Such a *leftover* is a regular file, directly in the folder, named
 `NOTICES-X.txt`, whose first line is exactly `Third-party notices for X` and ends in LF or CRLF,
-where no product is named exactly X. Each gets a line after the products', in byte order of X:
+where no product is named exactly X. One UTF-8 byte-order mark at the very start is ignored. Each
+leftover gets a line after the products', in byte order of X:
 
     desktop: not in the inventory, removed NOTICES-desktop.txt
 

@@ -7,6 +7,7 @@ import ./inventory { ProductName }
 import ./notices { Case, Outcome }
 
 pub const list_name = "UNRESOLVED.txt"
+const byte_order_mark = "\u{feff}"
 
 pub fn notices_name(product: Str) -> Text { "NOTICES-{product}.txt" }
 
@@ -307,9 +308,10 @@ fn holds_notices(folder: io.Folder, product: Str) -> Bool {
   name = notices_name(product)
   if folder.stat(name)?.kind != :file { return false }
   wanted = system.raw_name_bytes(documents.first_line(product))
-  var start = List.filled(wanted.size + "\r\n".size, u8(0))
+  var start = List.filled(byte_order_mark.size + wanted.size + "\r\n".size, u8(0))
   size = folder.open(name).read_at(0, edit start)
-  (line, some(_)) = start[..size].cut('\n') else return false
+  (line, some(_)) =
+    (start[..size].strip_prefix(byte_order_mark) else start[..size]).cut('\n') else return false
   (line.strip_suffix("\r") else line) == wanted
 }
 
