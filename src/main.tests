@@ -457,6 +457,20 @@ test "a leftover that can't be removed doesn't keep them either" with scenarios 
   })
 }
 
+test "the stale files go with the old list, even if its removal can't be synced" with scenarios {
+  with_tool(() => {
+    _ = run_command(lenient)
+    write_file("out/NOTICES-old.txt", old_notices("old"))
+    app = read_file("out/NOTICES-app.txt") else panic("the first run wrote it")
+
+    // The first sync is of the folder's own name.
+    scenarios.main_host().edit_disk(disk => { disk.syncs_before_failure = 1 })
+    result = run_command(strict)
+    expect result.exit_code == 3 and result.stdout == ""
+    expect files_in_folder() == Map.of_pairs([("NOTICES-app.txt", app)])
+  })
+}
+
 test "a blocked product loses its old file, even if the folder can't be listed" with scenarios {
   with_tool(() => {
     write_file(
