@@ -1220,3 +1220,61 @@ test "whichever call fails, a release that ends says that it removed just what h
     expect call > 0
   })
 }
+
+test "whichever call fails, either no file changes or the stale ones go with the old list"
+    with scenarios {
+  command = each(strict, "{strict} --product desktop")
+  stale: List<Text> = ["sdk", "cli", "old", "older"]
+  with_tool(() => {
+    write_five_products()
+    var call = 0
+    loop {
+      for product in stale {
+        write_file("out/NOTICES-{product}.txt", old_notices(product))
+      }
+
+      write_file("out/UNRESOLVED.txt", "old")
+      before = files_in_folder()
+      result = run_failing(command, call) else break
+      call += 1
+
+      now = files_in_folder()
+      if now.get("UNRESOLVED.txt") == "old" {
+        expect now == before and result.exit_code >= 2
+        continue
+      }
+
+      // A file only stays if the failure was its own, or kept it from being found.
+      is_unlisted = result.stderr.contains(": out: ")
+      for product in stale {
+        name = "NOTICES-{product}.txt"
+        is_unfound = is_unlisted and product.starts_with("old")
+        if now.has(name) {
+          expect result.exit_code == 3 and (result.stderr.contains(name) or is_unfound)
+        }
+      }
+    }
+
+    expect call > 0
+  })
+}
+
+test "with no old list, an error in removing it doesn't keep the stale files" with scenarios {
+  with_tool(() => {
+    write_five_products()
+    var met_count = 0
+    for change in 0..3 {
+      for product in ["sdk", "old"] {
+        write_file("out/NOTICES-{product}.txt", old_notices(product))
+      }
+
+      scenarios.main_host().edit_disk(disk => { disk.failing_changes = [change] })
+      result = run_command(strict)
+      if not result.stderr.contains("UNRESOLVED.txt") { continue }
+      expect result.exit_code == 3 and io.list_names("out") == []
+      met_count += 1
+    }
+
+    expect met_count > 0
+  })
+}

@@ -34,6 +34,15 @@ spec fn was_seen(name: Str, is_there: Bool) -> Bool {
   any io.Folder.exists(_, seen) returned answer { seen == name and answer == is_there }
 }
 
+// A removal that reports an error may still have happened. So once it's been tried, the list counts
+// as gone unless a look then finds it, or fails too.
+spec fn list_may_have_gone() -> Bool {
+  was_removed(list_name)
+    or (tried_to_remove(list_name)
+      and not was_seen(list_name, true)
+      and not any io.Folder.exists(_, name) failed _ { name == list_name })
+}
+
 // Whether a look at this product's file showed it to be a leftover.
 spec fn is_leftover(product: Str, outcomes: Map<ProductName, Outcome>) -> Bool {
   not outcomes.has(product) and any holds_notices(_, seen) returned true { seen == product }
@@ -109,8 +118,8 @@ pub fn write(path: Path, outcomes: Map<ProductName, Outcome>, named: Text?) -> R
     }
   }
 
-  // If removing the list succeeds, even a run that then fails tries to remove every one of those.
-  claim not was_removed(list_name) or every product, outcome in outcomes {
+  // Once the list has gone, even a run that fails tries to remove every one of those.
+  claim not list_may_have_gone() or every product, outcome in outcomes {
     outcome is :ready(_) or tried_to_remove(notices_name(product))
   }
 
@@ -119,7 +128,7 @@ pub fn write(path: Path, outcomes: Map<ProductName, Outcome>, named: Text?) -> R
     any remove_leftovers returned found { are_cleared(found, outcomes) }
   }
 
-  claim not was_removed(list_name) or remove_leftovers returned _
+  claim not list_may_have_gone() or remove_leftovers returned _
   claim if succeeds { are_cleared(result.leftovers, outcomes) }
 
   // The result names just the other products that had a file, and lost it.
