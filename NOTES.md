@@ -82,6 +82,9 @@ Rules 1 to 4 and 6 are about a file as it's written. One that `--product` leaves
   it is. So does another's if the disk can't say whether it's there, though its removal is still tried.
   And the run is refused if an input is in the place of any product's file.
 - A product's name that looks like an option has to be joined to it, as in `--product=-lite`.
-- A run that's refused, or that fails before it has removed `UNRESOLVED.txt`, changes no file.
+- A run that's refused, or that fails while the old `UNRESOLVED.txt` is still there, changes no file.
+- If removing `UNRESOLVED.txt` reports an error but it has gone, or there was none, the other removals
+  are still tried. The run then saves nothing, and exits with 3. If the removal itself fails, and the
+  disk can't say whether the list is there either, it's taken to be there.
 - No link in the output folder is followed. One in place of a blocked product's file is removed, and
   one in place of a ready product's makes the run fail.

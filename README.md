@@ -196,10 +196,11 @@ Proved of the output:
   anything is saved. No other file is removed, apart from `UNRESOLVED.txt`.
 - A file is taken for a leftover just when it is one, provided that no other program changes the
   folder during the run.
-- The old `UNRESOLVED.txt` is removed before anything else is removed or saved, and nothing is saved
+- The old `UNRESOLVED.txt` is gone before anything else is removed or saved, and nothing is saved
   after the new one.
-- Once the old `UNRESOLVED.txt` is gone, even a run that fails tries to remove every blocked product's
-  file, and every leftover that it found.
+- Once a run has tried to remove the old `UNRESOLVED.txt`, it tries to remove every blocked product's
+  file and every leftover that it finds, whatever fails. The one exception is if that first removal
+  reports an error, and a look then finds the list still there, or fails too.
 - A run that gets as far as reading its inputs exits with 0 only if no product is blocked and every
   file was saved. With `--product`, exit 0 means that the named product isn't blocked, and that its
   file and `UNRESOLVED.txt` were saved.

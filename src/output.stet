@@ -148,8 +148,14 @@ pub fn write(path: Path, outcomes: Map<ProductName, Outcome>, named: Text?) -> R
     }
   }
 
-  // Nothing is removed before the list.
-  claim before io.Folder.remove(_, name, _) { name == list_name or was_removed(list_name) }
+  // Nothing is removed before the list has gone, and nothing is saved until that's durable.
+  claim before io.Folder.remove(_, name, _) {
+    name == list_name or was_removed(list_name) or was_seen(list_name, false)
+  }
+
+  claim before io.Folder.save(_, _, _, _, _) {
+    any io.Folder.remove(_, name, durable) returned _ { name == list_name and durable }
+  }
 
   // No other file is removed, apart from the list and the leftovers.
   claim before io.Folder.remove(_, name, _) {
@@ -180,7 +186,15 @@ pub fn write(path: Path, outcomes: Map<ProductName, Outcome>, named: Text?) -> R
     none
   }
 
-  folder.remove(list_name)
+  // While the list may still be there, nothing else changes. It's removed before that's made
+  // durable, so that a failed sync leaves no doubt that it has gone.
+  folder.remove(list_name, durable: false) catch e {
+    may_be_there = folder.exists(list_name) catch _ { true }
+    if may_be_there { fail e }
+    first_failure = first_failure else e
+  }
+
+  folder.remove(list_name, durable: true) catch e { first_failure = first_failure else e }
 
   // An earlier run's file mustn't go out with a product that's now renamed, dropped or blocked.
   // These are removed before anything is saved, since saving is likelier to fail, and one that
