@@ -1278,3 +1278,36 @@ test "with no old list, an error in removing it doesn't keep the stale files" wi
     expect met_count > 0
   })
 }
+
+test "a product's name may have 243 bytes" with scenarios {
+  name = "é".repeat(121) + "x"
+  with_tool(() => {
+    write_file("in.json", inventory_of("\"{name}\": \{}"))
+    expect run_command(strict)
+      == CommandResult { stdout: "{name}: credited 0 components in NOTICES-{name}.txt\n" }
+    expect read_file("out/NOTICES-{name}.txt") == old_notices(name)
+  })
+}
+
+test "a product whose name can't be in its file's is refused, and no file changes" with scenarios {
+  command = each(strict, "{strict} --product sdk")
+  (name, reason) = each(
+    ("é".repeat(118) + "-desktop", "has more than 243 bytes"),
+    ("kiosk\u{10fe80}", "has a character from U+10FE80 to U+10FEFF"),
+  )
+  with_tool(() => {
+    write_file("in.json", inventory_of("\"sdk\": \{\"ships\": [\"zip\"]}, \"{name}\": \{}"))
+    for product in ["old", "sdk"] {
+      write_file("out/NOTICES-{product}.txt", old_notices(product))
+    }
+
+    write_file("out/UNRESOLVED.txt", "")
+    before = files_in_folder()
+    expect run_command(command) == CommandResult {
+      exit_code: 2,
+      stderr: "notices: in.json: the product \"{name}\" can't name a file, since it {reason}\n",
+    }
+
+    expect files_in_folder() == before
+  })
+}
