@@ -1,3 +1,5 @@
+import system
+
 const sample = """
   \{
     "products": \{
@@ -59,6 +61,21 @@ test "a product's name has to make a file's name of its own" {
     == `the products "App" and "app" could share a file`
   expect mistake_in(products: `"Café": {}, ` + each(`"CAFÉ": {}`, `"Cafe\u0301": {}`)) is some(said)
     and said.ends_with("could share a file")
+}
+
+test "a character is refused in a product's name just when the disk would get other bytes" {
+  for code in 0..=0x10ffff {
+    c = Char.of(u32(code)) else continue
+    name = ProductName.of("a{c}") else continue
+    is_accepted = {
+      check_file_names([name])
+      true
+    } catch _ {
+      false
+    }
+
+    expect is_accepted == (system.raw_name_bytes(name) == name.bytes)
+  }
 }
 
 test "a component that's unclear is refused" {

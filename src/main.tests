@@ -1311,3 +1311,33 @@ test "a product whose name can't be in its file's is refused, and no file change
     expect files_in_folder() == before
   })
 }
+
+// Returns a name of about the greatest size that a disk allows, with characters of every width.
+fn random_long_name(edit rng: random.Rng) -> Text {
+  chars = "x.é\u{301}\u{fffd}\u{f8ff}😀\u{10fe7f}\u{10ff00}".char_list()
+  size = 238 + rng.below(8)
+  var name = if rng.below(4) == 0 { "\u{10fe80}" } else { "" }
+  while name.size < size { name.push_char(chars[rng.below(chars.size)]) }
+  name
+}
+
+test "a product gets a file of exactly its name, or is refused since the disk can't have one" (
+  seed: u32,
+) with scenarios {
+  var rng = random.new(seed)
+  name = random_long_name(edit rng)
+  file = "NOTICES-{name}.txt"
+  with_tool(() => {
+    write_file("in.json", inventory_of("{json.quote(name)}: \{}"))
+    write_file("out/UNRESOLVED.txt", "old")
+    result = run_command(strict)
+    if file.size > 255 or system.raw_name_bytes(file) != file.bytes {
+      expect result.exit_code == 2 and result.stderr.contains(name)
+      expect files_in_folder() == Map.of_pairs([("UNRESOLVED.txt", "old")])
+    } else {
+      expect result == CommandResult { stdout: "{name}: credited 0 components in {file}\n" }
+      expect io.list_names("out").map(each => system.raw_name_bytes(each))
+        == [copy file.bytes, copy "UNRESOLVED.txt".bytes]
+    }
+  })
+}
