@@ -27,6 +27,7 @@ Rules 1 to 4 and 6 are about a file as it's written. One that `--product` leaves
 13. A `--product` run that exits with 0 or 1 names each other product's file that it removed, and none
     that it didn't.
 14. No spelling is accepted whose `written` names a forbidden license. README.md says when it does.
+15. Each file that the summary says was written exists under exactly that name.
 
 ## Other rules
 - A license that the policy doesn't list isn't acceptable, unless an exception allows it. One
@@ -56,6 +57,7 @@ Rules 1 to 4 and 6 are about a file as it's written. One that `--product` leaves
   that's blank or isn't one line, or a license that the policy prefers twice or both prefers and forbids.
 - It's also refused if a product's name has a slash or a backslash, if two differ only in case or in
   spaces at either end, or if the output would overwrite an input.
+- A refusal shows a character from U+10FE80 to U+10FEFF as `\x{80}` to `\x{ff}`.
 - A text that's filed under a name like `Apache 2.0`, which isn't one license, refuses the run, whatever
   the rulings say.
 - A ruling is refused if a field is `null`, if it mixes the fields of two kinds, or if it names a

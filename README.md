@@ -65,6 +65,9 @@ It's a JSON object, as in [example/inventory.json](example/inventory.json).
 | `components` | Each component, by name. Put the version in the name, if you want it shown. |
 | `texts` | The standard text of each license, by the license's name. |
 
+A product's name becomes part of its file's name. So the run is refused, even with `--product` for
+another, if any has more than 243 bytes of UTF-8, or a character from U+10FE80 to U+10FEFF.
+
 A component may have these:
 
 | Field | What it holds |

@@ -67,10 +67,31 @@ pub fn parse(source: [u8]) -> Inventory {
   inventory
 }
 
-// On a disk that ignores case, one such product's file would replace the other's.
+// A file's name may have 255 bytes, and "NOTICES-" and ".txt" take 12 of them.
+const max_product_bytes = 243
+
+// Returns why no file could have exactly this product's name in its own.
+fn file_name_flaw(product: ProductName) -> Text? {
+  if product.size > max_product_bytes { return "has more than {max_product_bytes} bytes" }
+
+  // In a path, these stand for the bytes of a name that isn't UTF-8.
+  if product.chars.any(c => c is '\u{10fe80}'..='\u{10feff}') {
+    return "has a character from U+10FE80 to U+10FEFF"
+  }
+
+  none
+}
+
+// Each product needs a file of its own. This isn't left to ProductName, since a refusal of the JSON
+// cuts a long name short.
 fn check_file_names(products: [ProductName]) {
   var seen = Map<Text, Text>()
   for name in products {
+    if file_name_flaw(name) is some(flaw) {
+      fail Mistake { message: "the product {json.quote(name)} can't name a file, since it {flaw}" }
+    }
+
+    // On a disk that ignores case, one such product's file would replace the other's.
     key = unicode.name_key(name)
     if seen.get(key) is some(earlier) {
       fail Mistake {

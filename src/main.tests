@@ -1289,6 +1289,9 @@ test "a product's name may have 243 bytes" with scenarios {
   })
 }
 
+// An error message shows this character as the byte that it stands for in a path.
+fn as_shown(name: Str) -> Text { name.replace("\u{10fe80}", `\x{80}`) }
+
 test "a product whose name can't be in its file's is refused, and no file changes" with scenarios {
   command = each(strict, "{strict} --product sdk")
   (name, reason) = each(
@@ -1305,7 +1308,7 @@ test "a product whose name can't be in its file's is refused, and no file change
     before = files_in_folder()
     expect run_command(command) == CommandResult {
       exit_code: 2,
-      stderr: "notices: in.json: the product \"{name}\" can't name a file, since it {reason}\n",
+      stderr: "notices: in.json: the product \"{as_shown(name)}\" can't name a file, since it {reason}\n",
     }
 
     expect files_in_folder() == before
@@ -1332,7 +1335,7 @@ test "a product gets a file of exactly its name, or is refused since the disk ca
     write_file("out/UNRESOLVED.txt", "old")
     result = run_command(strict)
     if file.size > 255 or system.raw_name_bytes(file) != file.bytes {
-      expect result.exit_code == 2 and result.stderr.contains(name)
+      expect result.exit_code == 2 and result.stderr.contains(as_shown(name))
       expect files_in_folder() == Map.of_pairs([("UNRESOLVED.txt", "old")])
     } else {
       expect result == CommandResult { stdout: "{name}: credited 0 components in {file}\n" }

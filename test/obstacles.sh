@@ -11,14 +11,13 @@ check() {
 }
 
 for license in MIT GPL; do
-  for obstacle in link_out link_in link_loop link_to_nothing pipe full_folder long_name; do
+  for obstacle in link_out link_in link_loop link_to_nothing pipe full_folder; do
     rm -rf out
     mkdir out
     for file in NOTICES-first.txt NOTICES-last.txt UNRESOLVED.txt other.txt ../outside.txt; do
       echo old > "out/$file"
     done
 
-    product=odd
     place=out/NOTICES-odd.txt
     case $obstacle in
       link_out) ln -s ../outside.txt $place ;;
@@ -27,12 +26,11 @@ for license in MIT GPL; do
       link_to_nothing) ln -s ../nothing $place ;;
       pipe) mkfifo $place ;;
       full_folder) mkdir -p $place/inside ;;
-      long_name) product=$(printf '%02000d' 0) ;;
     esac
 
     cat > inventory.json <<END
 {
-  "products": {"first": {"ships": ["cc"]}, "$product": {"ships": ["lib"]}, "last": {"ships": ["cc"]}},
+  "products": {"first": {"ships": ["cc"]}, "odd": {"ships": ["lib"]}, "last": {"ships": ["cc"]}},
   "components": {"cc": {"license": "GPL"}, "lib": {"license": "$license"}},
   "texts": {"MIT": "Use it."}
 }

@@ -71,3 +71,20 @@ expect_exit 3 "$PROGRAM" inventory.json --policy policy.json --out out
 
 expect_exit 0 "$PROGRAM" --help
 expect_text out usage
+
+# A product's name may fill a file's name. One that can't be in it is refused, and no file changes.
+write_product() {
+  printf '{"products": {"%s": {}}, "components": {}}' "$1" > named.json
+}
+
+longest=$(printf '%0243d' 0)
+write_product "$longest"
+expect_exit 0 "$PROGRAM" named.json --policy policy.json --out named
+test -f "named/NOTICES-$longest.txt"
+cp -R named before
+for product in "${longest}0" "$(printf '%02000d' 0)" 'kiosk\udbff\ude80'; do
+  write_product "$product"
+  expect_exit 2 "$PROGRAM" named.json --policy policy.json --out named
+  expect_text err "can't name a file"
+  diff -r before named
+done
