@@ -1,7 +1,13 @@
 # Notes
 
 ## Open questions about the spec
-None.
+- Rule 13 can't be kept if the summary can't be printed. With stdout on a full disk, a run whose named
+  product is blocked still exits with 1, and not 101, as the owner has settled. Should one that removed
+  another product's file exit with 101?
+- Does rule 15 ask for the same spelling on a disk that ignores case? If a `NOTICES-SDK.txt` that isn't
+  a leftover is in the place of sdk's file, it's replaced, and the disk may keep the old spelling. The
+  summary's name opens it, but it isn't taken for a leftover once sdk is dropped. Removing it first
+  would break rule 8.
 
 ## Rules that must always hold
 Rules 1 to 4 and 6 are about a file as it's written. One that `--product` leaves alone may be out of date.

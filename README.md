@@ -184,6 +184,7 @@ Proved of a product's credits:
 - Each chosen license points to a text with the same words, in the same order, as the component's own
   text for it, or else the standard one. There's no other text, and no two differ only in spaces,
   tabs, line breaks and form feeds.
+- A spelling is only accepted if its `written` names no forbidden license, whether or not it can be read.
 - A ruling loses none of a component's own texts, and never moves one that's for a license that the
   policy lists.
 
@@ -197,6 +198,8 @@ Proved of the output:
   a product of exactly that name.
 - With or without `--product`, every blocked product's earlier file and every leftover is removed before
   anything is saved. No other file is removed, apart from `UNRESOLVED.txt`.
+- With `--product`, the other products that go to the summary are just the blocked ones whose file the
+  run saw, and each of those files was removed. Looking before removing, and printing, are only tested.
 - A file is taken for a leftover just when it is one, provided that no other program changes the
   folder during the run.
 - The old `UNRESOLVED.txt` is gone before anything else is removed or saved, and nothing is saved
@@ -217,11 +220,13 @@ The rest is only tested:
   up to seven names, operators and parentheses, and the model below draws longer ones.
 - **What's said of a blocked product:** each reason, who ships the component, and the contents of
   `UNRESOLVED.txt`.
-- **The rest of what rulings do:** which ones are refused, that no spelling or exception in the file is
+- **The rest of what rulings do:** which others are refused, that no spelling or exception in the file is
   overlooked, which text moves and where to, the order among allowed licenses, and their summary lines.
 - What counts as blank, which is tried for every character. A blank text is a missing one.
 - The order of credits and licenses, and that a text's heading leaves no license out.
 - The files' names and folder, the printed summary, and which of the exit codes 1, 2 and 3 is given.
+- Which products' names are refused, which is tried for every character, and that any other gets a file
+  of exactly that name.
 - That no input is overwritten, and that `--product` refuses all that a full run does.
 - That the search for leftovers goes on past a file that can't be read, and that a folder that can't
   be listed still loses its blocked products' files.
