@@ -1,14 +1,5 @@
 # Notes
 
-## Open questions about the spec
-- Rule 13 can't be kept if the summary can't be printed. With stdout on a full disk, a run whose named
-  product is blocked still exits with 1, and not 101, as the owner has settled. Should one that removed
-  another product's file exit with 101?
-- Does rule 15 ask for the same spelling on a disk that ignores case? If a `NOTICES-SDK.txt` that isn't
-  a leftover is in the place of sdk's file, it's replaced, and the disk may keep the old spelling. The
-  summary's name opens it, but it isn't taken for a leftover once sdk is dropped. Removing it first
-  would break rule 8.
-
 ## Rules that must always hold
 Rules 1 to 4 and 6 are about a file as it's written. One that `--product` leaves alone may be out of date.
 
@@ -31,9 +22,10 @@ Rules 1 to 4 and 6 are about a file as it's written. One that `--product` leaves
 11. With `--product`, the named product's file is, byte for byte, the one that a full run would write.
 12. With `--product`, no other product's notices are written.
 13. A `--product` run that exits with 0 or 1 names each other product's file that it removed, and none
-    that it didn't.
+    that it didn't, provided that the summary can be written.
 14. No spelling is accepted whose `written` names a forbidden license. README.md says when it does.
-15. Each file that the summary says was written exists under exactly that name.
+15. Each file that the summary says was written exists under exactly that name, except that a disk
+    that ignores case may keep a replaced file's spelling.
 
 ## Other rules
 - A license that the policy doesn't list isn't acceptable, unless an exception allows it. One

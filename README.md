@@ -159,6 +159,18 @@ left alone, such as a handwritten file, a copy under another name, a folder or a
 | 101 | The summary couldn't be printed, or the program crashed. |
 | 141 | The summary went to a closed pipe, whether or not a product is blocked. |
 
+## Limits
+- A finding is for one exact name. One that blocks `zip 1.0` doesn't block `zip 1.1`, and only shows
+  as unused.
+- Runs that share an output folder take turns, but a run reads its inputs before it takes its turn.
+  So a slow run can undo a newer one.
+- A read-only notices file stops a run that would save it, but it's still removed when its product is
+  blocked.
+- If the summary can't be written, as on a full disk, a run that would exit with 1 still does, and its
+  "removed" lines are lost.
+- On a disk that ignores case, a replaced file may keep its old spelling, such as `NOTICES-SDK.txt`
+  for sdk.
+
 ## What's proved, and what's tested
 The proofs cover the work between reading the inputs and asking the system to save or remove a file.
 They take it as given that the inputs were read correctly, and don't rule out a crash.
