@@ -1,10 +1,21 @@
-// The wording of the notices files, and of the list of unresolved cases.
+// The names and the wording of the notices files, and of the list of unresolved cases.
 part proofs/documents
 
 import json
 import ./credit { Credit, Problem }
 import ./license { Key }
 import ./notices { Case, Notices }
+
+pub const list_name = "UNRESOLVED.txt"
+
+pub fn notices_name(product: Str) -> Text { "NOTICES-{product}.txt" }
+
+// Returns the product whose notices file would have this name.
+pub fn product_of(name: Str) -> Str? {
+  claim every product: Text { (result == product) == (name == notices_name(product)) }
+
+  (try name.strip_prefix("NOTICES-")).strip_suffix(".txt")
+}
 
 const rule = "=".repeat(78)
 

@@ -4,6 +4,7 @@
 import cli
 import io
 import system
+import ./documents
 import ./inputs { Inputs }
 import ./inventory as inventories { Line, ProductName }
 import ./mistake { Mistake }
@@ -116,8 +117,8 @@ fn components(count: Int) -> Text { count.with_noun("component", "components") }
 fn summary(product: ProductName, outcome: Outcome) -> Text {
   match outcome {
     :ready(ready) =>
-      "{product}: credited {components(ready.credits.size)} in {output.notices_name(product)}"
-    :blocked(cases) => "{product}: BLOCKED by {components(cases.size)}, see {output.list_name}"
+      "{product}: credited {components(ready.credits.size)} in {documents.notices_name(product)}"
+    :blocked(cases) => "{product}: BLOCKED by {components(cases.size)}, see {documents.list_name}"
   }
 }
 
@@ -162,13 +163,13 @@ fn main() -> u8 {
   for product, outcome in outcomes {
     if outcome is :blocked(cases) and removed.others.has(product) {
       Console.print(
-        "{product}: BLOCKED by {components(cases.size)}, removed {output.notices_name(product)}"
+        "{product}: BLOCKED by {components(cases.size)}, removed {documents.notices_name(product)}"
       )
     }
   }
 
   for product in removed.leftovers {
-    Console.print("{product}: not in the inventory, removed {output.notices_name(product)}")
+    Console.print("{product}: not in the inventory, removed {documents.notices_name(product)}")
   }
 
   for ruling, how in usages { Console.print("ruling {ruling}: {describe(how)}") }

@@ -457,7 +457,7 @@ test "a leftover that can't be removed doesn't keep them either" with scenarios 
   })
 }
 
-test "the stale files go with the old list, even if its removal can't be synced" with scenarios {
+test "the obsolete files go with the old list, even if its removal can't be synced" with scenarios {
   with_tool(() => {
     _ = run_command(lenient)
     write_file("out/NOTICES-old.txt", old_notices("old"))
@@ -503,7 +503,7 @@ test "a file that can't be a leftover needn't be readable" with scenarios {
   })
 }
 
-test "whatever fails, only stale files go, and a finished run leaves none" with scenarios {
+test "whatever fails, only obsolete files go, and a finished run leaves none" with scenarios {
   with_tool(() => {
     _ = run_command(lenient)
     for product in ["a", "z"] {
@@ -1221,15 +1221,15 @@ test "whichever call fails, a release that ends says that it removed just what h
   })
 }
 
-test "whichever call fails, either no file changes or the stale ones go with the old list"
+test "whichever call fails, either no file changes or the obsolete ones go with the old list"
     with scenarios {
   command = each(strict, "{strict} --product desktop")
-  stale: List<Text> = ["sdk", "cli", "old", "older"]
+  obsolete: List<Text> = ["sdk", "cli", "old", "older"]
   with_tool(() => {
     write_five_products()
     var call = 0
     loop {
-      for product in stale {
+      for product in obsolete {
         write_file("out/NOTICES-{product}.txt", old_notices(product))
       }
 
@@ -1246,7 +1246,7 @@ test "whichever call fails, either no file changes or the stale ones go with the
 
       // A file only stays if the failure was its own, or kept it from being found.
       is_unlisted = result.stderr.contains(": out: ")
-      for product in stale {
+      for product in obsolete {
         name = "NOTICES-{product}.txt"
         is_unfound = is_unlisted and product.starts_with("old")
         if now.has(name) {
@@ -1259,7 +1259,7 @@ test "whichever call fails, either no file changes or the stale ones go with the
   })
 }
 
-test "with no old list, an error in removing it doesn't keep the stale files" with scenarios {
+test "with no old list, an error in removing it doesn't keep the obsolete files" with scenarios {
   with_tool(() => {
     write_five_products()
     var met_count = 0

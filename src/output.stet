@@ -1,22 +1,10 @@
 // The output folder: a notices file for each product that's ready, and the list of unresolved
 // cases.
 import io
-import system
-import ./documents
+import ./documents { list_name, notices_name }
 import ./inventory { ProductName }
+import ./leftovers { is_leftover, none_is_missed }
 import ./notices { Case, Outcome }
-
-pub const list_name = "UNRESOLVED.txt"
-const byte_order_mark = "\u{feff}"
-
-pub fn notices_name(product: Str) -> Text { "NOTICES-{product}.txt" }
-
-// Returns the product whose notices file would have this name.
-fn product_of(name: Str) -> Str? {
-  claim every product: Text { (result == product) == (name == notices_name(product)) }
-
-  (try name.strip_prefix("NOTICES-")).strip_suffix(".txt")
-}
 
 spec fn was_saved(name: Str) -> Bool {
   any io.Folder.save(_, saved, _, _, _) returned _ { saved == name }
@@ -41,26 +29,6 @@ spec fn list_may_have_gone() -> Bool {
     or (tried_to_remove(list_name)
       and not was_seen(list_name, true)
       and not any io.Folder.exists(_, name) failed _ { name == list_name })
-}
-
-// Whether a look at this product's file showed it to be a leftover.
-spec fn is_leftover(product: Str, outcomes: Map<ProductName, Outcome>) -> Bool {
-  not outcomes.has(product) and any holds_notices(_, seen) returned true { seen == product }
-}
-
-// Whether each name that the folder listed is no leftover's, or is among those that were found.
-spec fn none_is_missed(found: [Text], outcomes: Map<ProductName, Outcome>) -> Bool {
-  any io.Folder.list_names(_, below) returned names {
-    below == "" and every name in names { is_accounted_for(name, found, outcomes) }
-  }
-}
-
-spec fn is_accounted_for(name: Str, found: [Text], outcomes: Map<ProductName, Outcome>) -> Bool {
-  if product_of(name) is some(product) {
-    outcomes.has(product)
-      or found.has(product)
-      or any holds_notices(_, seen) returned false { seen == product }
-  }
 }
 
 // Whether these are all of the folder's leftovers, and they're gone.
@@ -163,7 +131,7 @@ pub fn write(path: Path, outcomes: Map<ProductName, Outcome>, named: Text?) -> R
       or (any product, outcome in outcomes {
         outcome is :blocked(_) and name == notices_name(product)
       })
-      or any holds_notices(_, product) returned true {
+      or any leftovers.holds_notices(_, product) returned true {
         name == notices_name(product) and not outcomes.has(product)
       }
   }
@@ -200,10 +168,10 @@ pub fn write(path: Path, outcomes: Map<ProductName, Outcome>, named: Text?) -> R
   // These are removed before anything is saved, since saving is likelier to fail, and one that
   // can't be removed doesn't keep the others. Leftovers come first, or on a disk that ignores case
   // one could go unreported, as a blocked product's file.
-  leftovers = remove_leftovers(folder, outcomes, edit first_failure)
+  dropped = remove_leftovers(folder, outcomes, edit first_failure)
   var blocked = Map<Text, List<Case>>(), others = Set<Text>()
   for product, outcome in outcomes {
-    invariant first_failure is not none or are_cleared(leftovers, outcomes)
+    invariant first_failure is not none or are_cleared(dropped, outcomes)
 
     invariant first_failure is not none or every done, its_outcome in outcomes {
       _rest.has(done) or its_outcome is :ready(_) or was_removed(notices_name(done))
@@ -240,7 +208,7 @@ pub fn write(path: Path, outcomes: Map<ProductName, Outcome>, named: Text?) -> R
   }
 
   folder.save(list_name, documents.unresolved_text(blocked))
-  Removed { others, leftovers }
+  Removed { others, leftovers: dropped }
 }
 
 fn remove_leftovers(
@@ -251,91 +219,18 @@ fn remove_leftovers(
   claim first_failure is not none or (old first_failure is none and are_cleared(result, outcomes))
 
   // Whatever fails, it tries to remove each one that was found.
-  claim any find_leftovers returned found {
+  claim any leftovers.find returned found {
     every product in found { tried_to_remove(notices_name(product)) }
   }
 
-  leftovers = find_leftovers(folder, outcomes, edit first_failure)
-  for at, product in leftovers {
-    invariant every done in leftovers[..at] { tried_to_remove(notices_name(done)) }
+  products = leftovers.find(folder, outcomes, edit first_failure)
+  for at, product in products {
+    invariant every done in products[..at] { tried_to_remove(notices_name(done)) }
 
     folder.remove(notices_name(product)) catch e { first_failure = first_failure else e }
   }
 
-  leftovers
-}
-
-// Returns the products that have notices in the folder and aren't in the inventory, in byte order.
-// It goes on past a file that can't be read.
-fn find_leftovers(
-  folder: io.Folder,
-  outcomes: Map<ProductName, Outcome>,
-  edit first_failure: io.Error?,
-) -> List<Text> {
-  claim every product in result { is_leftover(product, outcomes) }
-  claim first_failure is not none
-    or (old first_failure is none and none_is_missed(result, outcomes))
-
-  names = folder.list_names() catch e {
-    first_failure = first_failure else e
-    return []
-  }
-
-  var leftovers = List<Text>()
-  for at, name in names {
-    invariant first_failure is not none
-      or (old first_failure is none
-        and every done in names[..at] { is_accounted_for(done, leftovers, outcomes) })
-
-    product = product_of(name) else continue
-    if outcomes.has(product) { continue }
-    is_stale = holds_notices(folder, product) catch e {
-      first_failure = first_failure else e
-      continue
-    }
-
-    if is_stale { leftovers.push(product) }
-  }
-
-  leftovers.sorted_by(product => system.raw_name_bytes(product))
-}
-
-spec fn is_regular_file(name: Str) -> Bool {
-  any io.Folder.stat(_, seen) returned some(stat) { seen == name and stat.kind == :file }
-}
-
-// One UTF-8 byte-order mark may come before the first line.
-spec fn has_first_line(contents: [u8], line: [u8]) -> Bool {
-  starts_with_line(contents, line)
-    or (contents.starts_with([0xef, 0xbb, 0xbf]) and starts_with_line(contents[3..], line))
-}
-
-// A line has no LF in it, and a CR before its LF is part of its ending.
-spec fn starts_with_line(contents: [u8], line: [u8]) -> Bool {
-  not line.has('\n')
-    and (contents.starts_with(line + "\r\n")
-      or (contents.starts_with(line + "\n") and not line.ends_with("\r")))
-}
-
-// Whether the product's file is a regular one that begins as its notices would.
-fn holds_notices(folder: io.Folder, product: Str) -> Bool {
-  claim never uses files except [files.read]
-  claim every contents: List<u8> {
-    if succeeds and io.holds(folder.name_of(notices_name(product)), contents) {
-      result
-        == (is_regular_file(notices_name(product))
-          and has_first_line(contents, system.raw_name_bytes(documents.first_line(product))))
-    }
-  }
-
-  name = notices_name(product)
-  if folder.stat(name)?.kind != :file { return false }
-  wanted = system.raw_name_bytes(documents.first_line(product))
-  var start = List.filled(byte_order_mark.size + wanted.size + "\r\n".size, u8(0))
-  size = folder.open(name).read_at(0, edit start)
-  (line, some(_)) =
-    (start[..size].strip_prefix(byte_order_mark) else start[..size]).cut('\n') else return false
-  (line.strip_suffix("\r") else line) == wanted
+  products
 }
 
 // Whether `write` would replace or remove this file. Like `write`, it follows no link in the
