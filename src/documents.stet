@@ -3,8 +3,9 @@ part proofs/documents
 
 import json
 import ./credit { Credit, Problem }
+import ./inventory { ProductName }
 import ./license { Key }
-import ./notices { Case, Notices }
+import ./notices { Notices, Outcome }
 
 pub const list_name = "UNRESOLVED.txt"
 
@@ -135,10 +136,11 @@ spec fn is_cited(credits: [Credit], name: Str, at: Int) -> Bool {
   }
 }
 
-// `blocked` has the cases of each product that has any. The list is empty if there are none.
-pub fn unresolved_text(blocked: Map<Text, List<Case>>) -> Text {
+// The list has a section for each blocked product, and is empty if there are none.
+pub fn unresolved_text(outcomes: Map<ProductName, Outcome>) -> Text {
   var sections = List<Text>()
-  for product, cases in blocked {
+  for product, outcome in outcomes {
+    :blocked(cases) = outcome else continue
     var section = "{product} is blocked by {cases.size.with_noun("component", "components")}\n"
     for case in cases {
       users = if case.is_direct { ["the product itself"] + case.used_by } else { case.used_by }

@@ -1,4 +1,5 @@
 import ./credit { Credit, Terms }
+import ./notices { Case }
 
 test "a notices file lists the components, and then each text once" {
   texts: List<Text> = ["  Use it.\n", "Keep\nthis."]
@@ -62,15 +63,17 @@ test "a product with nothing borrowed says so" {
 }
 
 test "the list of unresolved cases goes product by product" {
-  var blocked = Map<Text, List<Case>>()
-  expect unresolved_text(blocked) == ""
+  var outcomes = Map<ProductName, Outcome>()
+  expect unresolved_text(outcomes) == ""
 
-  blocked["app"] = [
+  outcomes["app"] = :blocked([
     Case { name: "cc", problem: :no_license, is_direct: true, used_by: ["a", "b"] },
     Case { name: "ghost", problem: :not_in_inventory, is_direct: false, used_by: ["a"] },
-  ]
-  blocked["sdk"] = [Case { name: "zip", problem: :no_text("ISC"), is_direct: true, used_by: [] }]
-  expect unresolved_text(blocked) == """
+  ])
+  outcomes["cli"] = :ready(Notices { credits: [], texts: [] })
+  outcomes["sdk"] =
+    :blocked([Case { name: "zip", problem: :no_text("ISC"), is_direct: true, used_by: [] }])
+  expect unresolved_text(outcomes) == """
     app is blocked by 2 components
       cc
         It has no license.

@@ -31,31 +31,30 @@ spec fn is_accounted_for(name: Str, found: [Text], outcomes: Map<ProductName, Ou
 }
 
 // Returns the products that have notices in the folder and aren't in the inventory, in byte order.
-// It goes on past a file that can't be read.
+// It goes on past a file that can't be read, and adds that to `failures`.
 pub fn find(
   folder: io.Folder,
   outcomes: Map<ProductName, Outcome>,
-  edit first_failure: io.Error?,
+  edit failures: List<io.Error>,
 ) -> List<Text> {
   claim every product in result { is_leftover(product, outcomes) }
-  claim first_failure is not none
-    or (old first_failure is none and none_is_missed(result, outcomes))
+  claim not failures.is_empty() or ((old failures).is_empty() and none_is_missed(result, outcomes))
 
   names = folder.list_names() catch e {
-    first_failure = first_failure else e
+    failures.push(e)
     return []
   }
 
   var leftovers = List<Text>()
   for at, name in names {
-    invariant first_failure is not none
-      or (old first_failure is none
+    invariant not failures.is_empty()
+      or ((old failures).is_empty()
         and every done in names[..at] { is_accounted_for(done, leftovers, outcomes) })
 
     product = product_of(name) else continue
     if outcomes.has(product) { continue }
     is_found = holds_notices(folder, product) catch e {
-      first_failure = first_failure else e
+      failures.push(e)
       continue
     }
 

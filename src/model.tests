@@ -582,7 +582,7 @@ test "a product's file, or what blocks it, matches the model" {
         ready_count += 1
       }
       :blocked(cases) => {
-        list = documents.unresolved_text(Map.of_pairs([("sdk", cases)]))
+        list = documents.unresolved_text(Map.of_pairs([("sdk", :blocked(cases))]))
         expect list == world.expected_cases(0)
         lists += list
       }
@@ -621,7 +621,7 @@ test "with rulings, a product's file, what blocks it and what it uses match the 
         }
       }
       :blocked(cases) => {
-        list = documents.unresolved_text(Map.of_pairs([("sdk", cases)]))
+        list = documents.unresolved_text(Map.of_pairs([("sdk", :blocked(cases))]))
         expect list == world.expected_cases(0)
         seen.push(list)
       }
