@@ -5,33 +5,53 @@ import json
 import random
 import system
 import server/scenarios { CommandResult, check_concurrent, read_file, run_command, write_file }
+import ./fixtures { exception, finding, inventory_json, rulings_json, spelling }
 import ./model
 
-const products_json = `
-  "products": {"app": {"ships": ["zip"], "builds_with": ["cc"]}, "sdk": {"ships": ["zip", "cc"]}}
+// Under the strict policy, packer and chart block a product, and so does http without a spelling.
+const usual_components = `
+  "zip": {"license": "GPL-3.0-only OR MIT", "copyrights": ["(c) Ann"]},
+  "packer": {"license": "GPL-3.0-only", "copyrights": ["(c) Bo"]},
+  "font": {"license": "Apache-2.0", "copyrights": ["(c) Cy"], "ships": ["zip"]},
+  "http": {"license": "Apache 2.0", "copyrights": ["(c) Di"]},
+  "chart": {"license": "MPL-2.0"}
   `
 
-const components_json = `
-  "components": {
-    "zip": {"license": "GPL OR MIT", "copyrights": ["(c) Ann"]},
-    "cc": {"license": "GPL", "copyrights": ["(c) Bo"]}
-  },
-  "texts": {"MIT": "Use it.", "GPL": "Share it."}
+const standard_texts = `
+  "MIT": "Permission is granted.", "BSD-3-Clause": "Redistribution is permitted.",
+  "Apache-2.0": "Licensed under Apache.", "OFL-1.1": "Fonts may be shared.",
+  "MPL-2.0": "Covered software.", "GPL-3.0-only": "Share it."
   `
 
-const inventory_json = "\{{products_json}, {components_json}}"
+// The strict policy blocks sdk, and the lenient one doesn't.
+const app_and_sdk =
+  `"app": {"ships": ["zip"], "builds_with": ["packer"]}, "sdk": {"ships": ["zip", "packer"]}`
 
+const first_inventory = inventory_json(app_and_sdk, usual_components, standard_texts)
+
+// Command lines. No test changes the policies that they name.
 const lenient = "in.json --policy lenient.json --out out"
 const strict = "in.json --policy strict.json --out out"
+const ruled = "{strict} --rulings rulings.json"
 
+// Runs a scene on a machine that has both policies, and `first_inventory` in in.json.
 fn with_tool(scene: fn()) {
   files: List<(Str, [u8])> = [
-    ("in.json", inventory_json),
-    ("lenient.json", `{"prefer": ["GPL", "MIT"]}`),
-    ("strict.json", `{"prefer": ["MIT"], "forbid": ["GPL"]}`),
+    ("in.json", first_inventory),
+    ("lenient.json", `{"prefer": ["GPL-3.0-only", "MIT"]}`),
+    (
+      "strict.json",
+      `{"prefer": ["MIT", "BSD-3-Clause", "Apache-2.0"], "forbid": ["GPL-3.0-only"]}`,
+    ),
   ]
   scenarios.run(main, autostart: false, files: files, scene)
 }
+
+fn write_inventory(products: Str, components: Str = usual_components) {
+  write_file("in.json", inventory_json(products, components, standard_texts))
+}
+
+fn write_rulings(rulings: [Text]) { write_file("rulings.json", rulings_json(rulings)) }
 
 // Returns app's file, sdk's file and the list of unresolved cases.
 fn outputs() -> List<Text?> {
@@ -45,7 +65,7 @@ test "each product gets its file, and the list is empty" with scenarios {
     }
 
     expect outputs() is [some(app), some(sdk), some("")]
-      and app.contains("zip\n  (c) Ann\n  License: GPL (text 1)\n")
+      and app.contains("zip\n  (c) Ann\n  License: GPL-3.0-only (text 1)\n")
       and not app.contains("(c) Bo")
       and sdk.contains("(c) Bo")
       and sdk.count("Share it.") == 1
@@ -63,7 +83,7 @@ test "a blocked product loses its old file, and the others still get theirs" wit
 
     expect outputs() is [some(app), none, some(list)]
       and app.contains("License: MIT")
-      and list.starts_with("sdk is blocked by 1 component\n  cc\n")
+      and list.starts_with("sdk is blocked by 1 component\n  packer\n")
     expect read_file("out/other.txt") == "mine"
   })
 }
@@ -75,14 +95,14 @@ test "every blocked product loses its old file, whichever they are" with scenari
     ("sdk", each(false, true)),
   ]
   entries = products.map(((name, is_blocked)) => {
-    component = if is_blocked { "cc" } else { "zip" }
+    component = if is_blocked { "packer" } else { "zip" }
     "\"{name}\": \{\"ships\": [\"{component}\"]}"
   })
 
   blocked = products.filter(product => product.1).map(product => product.0)
 
   with_tool(() => {
-    write_file("in.json", `{"products": {` + entries.join(", ") + "}, " + components_json + "}")
+    write_inventory(entries.join(", "))
     expect run_command(lenient).exit_code == 0
     for (name, _) in products { expect read_file("out/NOTICES-{name}.txt") is not none }
 
@@ -102,8 +122,8 @@ test "every blocked product loses its old file, whichever they are" with scenari
       == blocked
         .map(name => """
           {name} is blocked by 1 component
-            cc
-              No acceptable choice in "GPL". Forbidden: GPL.
+            packer
+              No acceptable choice in "GPL-3.0-only". Forbidden: GPL-3.0-only.
               Shipped by: the product itself
 
           """)
@@ -113,10 +133,7 @@ test "every blocked product loses its old file, whichever they are" with scenari
 
 test "a blocked product loses its old file, even if another's can't be removed" with scenarios {
   with_tool(() => {
-    write_file(
-      "in.json",
-      `{"products": {"app": {"ships": ["cc"]}, "sdk": {"ships": ["cc"]}}, ` + components_json + "}",
-    )
+    write_inventory(`"app": {"ships": ["packer"]}, "sdk": {"ships": ["packer"]}`)
     expect run_command(lenient).exit_code == 0
     scenarios.remove_file("out/NOTICES-app.txt")
     write_file("out/NOTICES-app.txt/inside", "mine")
@@ -138,8 +155,8 @@ test "each run leaves the model's files, whatever the earlier runs left" (seed: 
       world = model.random_world(edit rng)
       expected = world.expected_run()
       write_file("in.json", world.inventory_json())
-      write_file("strict.json", world.policy_json())
-      expect run_command(strict)
+      write_file("drawn.json", world.policy_json())
+      expect run_command("in.json --policy drawn.json --out out")
         == CommandResult { exit_code: expected.exit_code, stdout: expected.summary }
       for name, contents in expected.files { expect read_file("out/{name}") == contents }
     }
@@ -164,8 +181,8 @@ test "the whole folder is the model's, as products come and go among other files
       world.rename_products(edit rng)
       expected = world.expected_run(files_in_folder())
       write_file("in.json", world.inventory_json())
-      write_file("strict.json", world.policy_json())
-      expect run_command(strict)
+      write_file("drawn.json", world.policy_json())
+      expect run_command("in.json --policy drawn.json --out out")
         == CommandResult { exit_code: expected.exit_code, stdout: expected.summary }
       for name, contents in expected.files { expect read_file("out/{name}") == contents }
       expect io.list_names("out").all(name => expected.files.has(name))
@@ -179,10 +196,10 @@ test "bad input changes nothing" with scenarios {
     before = outputs()
     expect run_command("gone.json --policy strict.json --out out")
       == CommandResult { exit_code: 2, stderr: "notices: gone.json: no such file or folder\n" }
-    write_file("strict.json", `{"prefer": ["MIT"], "forbid": ["MIT"]}`)
-    expect run_command(strict) == CommandResult {
+    write_file("bad.json", `{"prefer": ["MIT"], "forbid": ["MIT"]}`)
+    expect run_command("in.json --policy bad.json --out out") == CommandResult {
       exit_code: 2,
-      stderr: "notices: strict.json: MIT is both preferred and forbidden\n",
+      stderr: "notices: bad.json: MIT is both preferred and forbidden\n",
     }
 
     expect run_command("in.json --out out").exit_code == 2
@@ -202,10 +219,10 @@ test "a second policy or folder doesn't replace the first in silence" with scena
 test "an input is never overwritten" with scenarios {
   with_tool(() => {
     name = each("NOTICES-sdk.txt", "UNRESOLVED.txt")
-    write_file(name, inventory_json)
+    write_file(name, first_inventory)
     expect run_command("{name} --policy strict.json --out .")
       == CommandResult { exit_code: 2, stderr: "notices: {name}: the output would overwrite it\n" }
-    expect read_file(name) == inventory_json
+    expect read_file(name) == first_inventory
   })
 }
 
@@ -256,24 +273,13 @@ test "whatever fails, each file is whole, and a folder with a list holds one fin
   })
 }
 
-// Returns an inventory of these products, in which `packer` has a license that's forbidden.
-fn inventory_of(products: Str) -> Text {
-  `{"products": {` + products + `
-    }, "texts": {"MIT": "Permission is granted."}, "components": {
-      "zip": {"license": "MIT", "copyrights": ["Copyright 2020 Ann Lee"]},
-      "font": {"license": "MIT", "copyrights": ["Copyright 2021 Bo Chen"]},
-      "packer": {"license": "GPL"}
-    }}
-    `
-}
-
 fn old_notices(product: Str) -> Text {
   "Third-party notices for {product}\n\nIt includes no third-party components.\n"
 }
 
 test "a renamed product loses its old file, which is said once" with scenarios {
   with_tool(() => {
-    write_file("in.json", inventory_of(`"studio": {"ships": ["zip", "font"]}`))
+    write_inventory(`"studio": {"ships": ["zip", "font"]}`)
     write_file("out/NOTICES-desktop.txt", old_notices("desktop"))
     credited = "studio: credited 2 components in NOTICES-studio.txt\n"
     expect run_command(strict) == CommandResult {
@@ -292,7 +298,7 @@ test "a leftover may begin with one byte-order mark" with scenarios {
     ("NOTICES-twice.txt", "\u{feff}\u{feff}" + old_notices("twice")),
   ]
   with_tool(() => {
-    write_file("in.json", inventory_of(`"studio": {"ships": ["zip"]}`))
+    write_inventory(`"studio": {"ships": ["zip"]}`)
     write_file("out/NOTICES-desktop.txt", "\u{feff}" + old_notices("desktop").replace("\n", "\r\n"))
     for (name, contents) in others { write_file("out/{name}", contents) }
     expect run_command(strict) == CommandResult {
@@ -312,7 +318,7 @@ test "a blocked product keeps no file under its old spelling, on any disk" with 
   ignores_case = each(false, true)
   with_tool(() => {
     scenarios.main_host().edit_disk(disk => { disk.ignores_case = ignores_case })
-    write_file("in.json", inventory_of(`"sdk": {"ships": ["zip", "packer"]}`))
+    write_inventory(`"sdk": {"ships": ["zip", "packer"]}`)
     write_file("out/NOTICES-SDK.txt", old_notices("SDK"))
     expect run_command(strict) == CommandResult {
       exit_code: 1,
@@ -339,7 +345,7 @@ test "a file that only looks like a leftover is untouched and unmentioned" with 
     ("NOTICES-dir.txt/keep", old_notices("dir")),
   ]
   with_tool(() => {
-    write_file("in.json", inventory_of(`"studio": {"ships": ["zip"]}`))
+    write_inventory(`"studio": {"ships": ["zip"]}`)
     for (name, contents) in others { write_file("out/{name}", contents) }
     expect run_command(strict)
       == CommandResult { stdout: "studio: credited 1 component in NOTICES-studio.txt\n" }
@@ -350,10 +356,7 @@ test "a file that only looks like a leftover is untouched and unmentioned" with 
 test "leftovers are listed after the products, in byte order of their products' names"
     with scenarios {
   with_tool(() => {
-    write_file(
-      "in.json",
-      inventory_of(`"studio": {"ships": ["zip"]}, "cli": {"ships": ["packer"]}`),
-    )
+    write_inventory(`"studio": {"ships": ["zip"]}, "cli": {"ships": ["packer"]}`)
     write_file("out/NOTICES-app lite.txt", old_notices("app lite").replace("\n", "\r\n"))
     write_file("out/NOTICES-app.txt", old_notices("app"))
     write_file("out/NOTICES-Zoo.txt", "Third-party notices for Zoo\n")
@@ -375,7 +378,7 @@ test "leftovers are listed after the products, in byte order of their products' 
 
 test "a name that isn't UTF-8 is matched and sorted by its bytes" with scenarios {
   with_tool(() => {
-    write_file("in.json", inventory_of(""))
+    write_inventory("")
     names: List<List<u8>> = [[0x80], copy "é".bytes]
     io.make_folders("out")
     var summary = ""
@@ -392,7 +395,7 @@ test "a name that isn't UTF-8 is matched and sorted by its bytes" with scenarios
 
 test "a refused run removes no leftover, but one with no products does" with scenarios {
   with_tool(() => {
-    write_file("in.json", inventory_of(""))
+    write_inventory("")
     write_file("bad.json", `{"prefer": ["MIT"], "forbid": ["MIT"]}`)
     write_file("out/NOTICES-desktop.txt", old_notices("desktop"))
     expect run_command("in.json --policy bad.json --out out") == CommandResult {
@@ -473,10 +476,7 @@ test "the obsolete files go with the old list, even if its removal can't be sync
 
 test "a blocked product loses its old file, even if the folder can't be listed" with scenarios {
   with_tool(() => {
-    write_file(
-      "in.json",
-      inventory_of(`"app": {}, "cli": {"ships": ["packer"]}, "sdk": {"ships": ["packer"]}`),
-    )
+    write_inventory(`"app": {}, "cli": {"ships": ["packer"]}, "sdk": {"ships": ["packer"]}`)
     for product in ["app", "cli", "sdk"] { write_file("out/NOTICES-{product}.txt", "old") }
     write_file("out/UNRESOLVED.txt", "")
     file_details.chmod("out", 0o300)
@@ -526,25 +526,24 @@ test "whatever fails, only obsolete files go, and a finished run leaves none" wi
 test "two inventories that share a folder at once act as if one ran after the other"
     with scenarios {
   with_tool(() => {
-    write_file("studio.json", inventory_of(`"studio": {"ships": ["zip"]}`))
+    write_file("first.json", first_inventory)
+    write_inventory(`"studio": {"ships": ["zip"]}`)
     write_file("out/NOTICES-desktop.txt", old_notices("desktop"))
-    check_concurrent(strict, "studio.json --policy strict.json --out out")
+    check_concurrent("first.json --policy strict.json --out out", strict)
   })
 }
 
-const ruled = "in.json --policy strict.json --rulings rulings.json --out out"
-
 test "a spelling resolves a case, or is named in the case that's left" with scenarios {
   with_tool(() => {
-    write_file(
-      "in.json",
-      inventory_json.replace("GPL OR MIT", "Expat").replace(`: "GPL"`, `: "v3"`),
+    write_inventory(
+      app_and_sdk,
+      `"zip": {"license": "Expat", "copyrights": ["(c) Ann"]}, "packer": {"license": "v3"}`,
     )
     write_file(
       "rulings.json",
       `
         {"L-1": {"written": "Expat", "means": "MIT", "reason": "Privileged advice."},
-        "L-2": {"written": "v3", "means": "(GPL)", "reason": "Privileged advice."}}
+        "L-2": {"written": "v3", "means": "(GPL-3.0-only)", "reason": "Privileged advice."}}
         `,
     )
     expect run_command(ruled).exit_code == 1
@@ -553,8 +552,8 @@ test "a spelling resolves a case, or is named in the case that's left" with scen
       and not app.contains("Privileged")
       and list == """
         sdk is blocked by 1 component
-          cc
-            No acceptable choice in "(GPL)". Forbidden: GPL.
+          packer
+            No acceptable choice in "(GPL-3.0-only)". Forbidden: GPL-3.0-only.
             Read by ruling L-2.
             Shipped by: the product itself
 
@@ -576,24 +575,6 @@ test "rulings that can't be read, or would be overwritten, change nothing" with 
   })
 }
 
-// Each ruling has `why` in place of its reason.
-fn write_case(products: Str, components: Str, rulings: Str) {
-  texts = `
-    "MIT": "Permission is granted.", "BSD-3-Clause": "Redistribution is permitted.",
-    "Apache-2.0": "Licensed under Apache.", "OFL-1.1": "Fonts may be shared.",
-    "MPL-2.0": "Covered software."
-    `
-  write_file(
-    "in.json",
-    "\{\"products\": \{{products}}, \"components\": \{{components}}, \"texts\": \{{texts}}}",
-  )
-  write_file(
-    "strict.json",
-    `{"prefer": ["MIT", "BSD-3-Clause", "Apache-2.0"], "forbid": ["GPL-3.0-only"]}`,
-  )
-  write_file("rulings.json", "\{{rulings.replace("why", `"reason": "Checked."`)}}")
-}
-
 // Returns the first license that a product's file gives for a component.
 fn credited_under(product: Str, component: Str) -> Text? {
   page = try read_file("out/NOTICES-{product}.txt")
@@ -604,7 +585,7 @@ fn credited_under(product: Str, component: Str) -> Text? {
 test "spellings and findings are reported in file order, with products in inventory order"
     with scenarios {
   with_tool(() => {
-    write_case(
+    write_inventory(
       `
         "sdk": {"ships": ["http"]},
         "desktop": {"ships": ["http", "zip", "bare"]}
@@ -615,14 +596,14 @@ test "spellings and findings are reported in file order, with products in invent
           "texts": {"BSD": "Ann Lee permits redistribution."}},
         "bare": {"copyrights": ["Copyright 2021 Bo Chen"]}
         `,
-      `
-        "apache": {"written": "Apache 2.0", "means": "Apache-2.0", why},
-        "bsd": {"written": "BSD", "means": "MIT", why},
-        "L-7": {"component": "zip", "written": "BSD", "means": "BSD-3-Clause", why},
-        "L-2": {"component": "bare", "written": "", "means": "MIT", why},
-        "L-9": {"component": "gone", "written": "", "means": "MIT", why}
-        `,
     )
+    write_rulings([
+      spelling("apache", "Apache 2.0", means: "Apache-2.0"),
+      spelling("bsd", "BSD", means: "MIT"),
+      finding("L-7", "zip", "BSD", means: "BSD-3-Clause"),
+      finding("L-2", "bare", "", means: "MIT"),
+      finding("L-9", "gone", "", means: "MIT"),
+    ])
     expect run_command(ruled) == CommandResult {
       stdout: """
         sdk: credited 1 component in NOTICES-sdk.txt
@@ -647,7 +628,7 @@ test "spellings and findings are reported in file order, with products in invent
 test "an exception is used only where it's needed, even in a product that's blocked"
     with scenarios {
   with_tool(() => {
-    write_case(
+    write_inventory(
       `
         "desktop": {"ships": ["font", "dual"]},
         "sdk": {"ships": ["font"]},
@@ -658,13 +639,13 @@ test "an exception is used only where it's needed, even in a product that's bloc
         "icons": {"license": "OFL-1.1"},
         "dual": {"license": "MPL-2.0 OR MIT"}
         `,
-      `
-        "fonts": {"component": "font", "written": "OFL-1.1", "allow": "ofl-1.1",
-          "products": ["web", "desktop", "mobile"], why},
-        "mpl": {"component": "dual", "written": "MPL-2.0 OR MIT", "allow": "MPL-2.0",
-          "products": ["desktop"], why}
-        `,
     )
+    write_rulings([
+      exception("fonts", "font", "OFL-1.1", allow: "ofl-1.1", products: [
+        "web", "desktop", "mobile",
+      ]),
+      exception("mpl", "dual", "MPL-2.0 OR MIT", allow: "MPL-2.0", products: ["desktop"]),
+    ])
     expect run_command(ruled) == CommandResult {
       exit_code: 1,
       stdout: """
@@ -683,7 +664,7 @@ test "an exception is used only where it's needed, even in a product that's bloc
 
 test "a stale finding blocks what ships it, and a stale exception only lapses" with scenarios {
   with_tool(() => {
-    write_case(
+    write_inventory(
       `
         "desktop": {"ships": ["zip"]},
         "sdk": {"ships": ["font"], "builds_with": ["packer"]}
@@ -693,13 +674,12 @@ test "a stale finding blocks what ships it, and a stale exception only lapses" w
         "font": {"license": "MIT"},
         "packer": {"license": "GPL-3.0-only"}
         `,
-      `
-        "L-7": {"component": "zip", "written": "BSD", "means": "BSD-3-Clause", why},
-        "fonts": {"component": "font", "written": "OFL-1.1", "allow": "OFL-1.1",
-          "products": ["sdk"], why},
-        "L-8": {"component": "packer", "written": "", "means": "MIT", why}
-        `,
     )
+    write_rulings([
+      finding("L-7", "zip", "BSD", means: "BSD-3-Clause"),
+      exception("fonts", "font", "OFL-1.1", allow: "OFL-1.1", products: ["sdk"]),
+      finding("L-8", "packer", "", means: "MIT"),
+    ])
     write_file("out/NOTICES-old.txt", old_notices("old"))
     write_file("out/NOTICES-desktop.txt", old_notices("desktop"))
     expect run_command(ruled) == CommandResult {
@@ -728,7 +708,7 @@ test "a stale finding blocks what ships it, and a stale exception only lapses" w
 
 test "a ruling that's used needn't resolve its case" with scenarios {
   with_tool(() => {
-    write_case(
+    write_inventory(
       `
         "a": {"ships": ["gpl"]},
         "b": {"ships": ["chain"]},
@@ -743,16 +723,15 @@ test "a ruling that's used needn't resolve its case" with scenarios {
         "bought": {"license": "GPL-3.0-only"},
         "texted": {"license": "GPL-3.0-only", "texts": {"GPL-3.0-only": "Copyleft."}}
         `,
-      `
-        "gpl": {"written": "GPLv3", "means": "GPL-3.0-only", why},
-        "long": {"written": "Expat License", "means": "Expat", why},
-        "short": {"written": "Expat", "means": "MIT", why},
-        "apache": {"written": "Apache 2.0", "means": "Apache-2.0", why},
-        "L-3": {"component": "bought", "written": "GPL-3.0-only",
-          "means": "GPL-3.0-only OR MIT", why},
-        "L-4": {"component": "texted", "written": "GPL-3.0-only", "means": "MIT", why}
-        `,
     )
+    write_rulings([
+      spelling("gpl", "GPLv3", means: "GPL-3.0-only"),
+      spelling("long", "Expat License", means: "Expat"),
+      spelling("short", "Expat", means: "MIT"),
+      spelling("apache", "Apache 2.0", means: "Apache-2.0"),
+      finding("L-3", "bought", "GPL-3.0-only", means: "GPL-3.0-only OR MIT"),
+      finding("L-4", "texted", "GPL-3.0-only", means: "MIT"),
+    ])
     expect run_command(ruled) == CommandResult {
       exit_code: 1,
       stdout: """
@@ -777,7 +756,7 @@ test "a ruling that's used needn't resolve its case" with scenarios {
 
 test "allowed licenses rank in file order, among those that a spelling offers" with scenarios {
   with_tool(() => {
-    write_case(
+    write_inventory(
       `
         "desktop": {"ships": ["pair"]},
         "sdk": {"ships": ["pair"]}
@@ -785,14 +764,12 @@ test "allowed licenses rank in file order, among those that a spelling offers" w
       `
         "pair": {"license": "MPL/OFL"}
         `,
-      `
-        "ofl": {"component": "pair", "written": "MPL/OFL", "allow": "OFL-1.1",
-          "products": ["desktop"], why},
-        "mpl": {"component": "pair", "written": "MPL/OFL", "allow": "MPL-2.0",
-          "products": ["sdk", "desktop"], why},
-        "slash": {"written": "MPL/OFL", "means": "MPL-2.0 OR OFL-1.1", why}
-        `,
     )
+    write_rulings([
+      exception("ofl", "pair", "MPL/OFL", allow: "OFL-1.1", products: ["desktop"]),
+      exception("mpl", "pair", "MPL/OFL", allow: "MPL-2.0", products: ["sdk", "desktop"]),
+      spelling("slash", "MPL/OFL", means: "MPL-2.0 OR OFL-1.1"),
+    ])
     expect run_command(ruled) == CommandResult {
       stdout: """
         desktop: credited 1 component in NOTICES-desktop.txt
@@ -811,20 +788,19 @@ test "allowed licenses rank in file order, among those that a spelling offers" w
 test "a ruling that's refused is named, and no file changes" with scenarios {
   (ruling, message) = each(
     (
-      `"L-41": {"component": "packer", "written": "GPL-3.0-only", "allow": "gpl-3.0-only", `
-        + `"products": ["desktop"], why}`,
+      exception("L-41", "packer", "GPL-3.0-only", allow: "gpl-3.0-only", products: ["desktop"]),
       "L-41: gpl-3.0-only is forbidden, so it can't be allowed",
     ),
     (
-      `"L-42": {"written": "(gpl-3.0-only)", "means": "MIT", why}`,
+      spelling("L-42", "(gpl-3.0-only)", means: "MIT"),
       "L-42: gpl-3.0-only is forbidden, so it needs a finding, which names its component",
     ),
     (
-      `"comma": {"written": "GPL-3.0-only, MIT", "means": "MIT", why}`,
+      spelling("comma", "GPL-3.0-only, MIT", means: "MIT"),
       "comma: GPL-3.0-only is forbidden, so it needs a finding, which names its component",
     ),
     (
-      `"comma": {"written": "MIT, gpl-3.0-only.", "means": "MIT", why}`,
+      spelling("comma", "MIT, gpl-3.0-only.", means: "MIT"),
       "comma: gpl-3.0-only is forbidden, so it needs a finding, which names its component",
     ),
     (
@@ -833,7 +809,8 @@ test "a ruling that's refused is named, and no file changes" with scenarios {
     ),
   )
   with_tool(() => {
-    write_case(`"desktop": {"ships": ["packer"]}`, `"packer": {"license": "GPL-3.0-only"}`, ruling)
+    write_inventory(`"desktop": {"ships": ["packer"]}`)
+    write_rulings([ruling])
     write_file("out/NOTICES-old.txt", old_notices("old"))
     expect run_command(ruled)
       == CommandResult { exit_code: 2, stderr: "notices: rulings.json: {message}\n" }
@@ -844,20 +821,19 @@ test "a ruling that's refused is named, and no file changes" with scenarios {
 test "a finding may name a forbidden license, and a spelling may name one that's like it"
     with scenarios {
   with_tool(() => {
-    write_case(
+    write_inventory(
       `"desktop": {"ships": ["packer", "codec", "font"]}`,
       `
         "packer": {"license": "GPL-3.0-only/MIT"},
         "codec": {"license": "LGPL-3.0-only/MIT"},
         "font": {"license": "GPLv3 or Expat License"}
         `,
-      `
-        "L-1": {"component": "packer", "written": "GPL-3.0-only/MIT",
-          "means": "GPL-3.0-only OR MIT", why},
-        "L-2": {"written": "LGPL-3.0-only/MIT", "means": "LGPL-3.0-only OR MIT", why},
-        "L-3": {"written": "GPLv3 or Expat License", "means": "GPL-3.0-only OR MIT", why}
-        `,
     )
+    write_rulings([
+      finding("L-1", "packer", "GPL-3.0-only/MIT", means: "GPL-3.0-only OR MIT"),
+      spelling("L-2", "LGPL-3.0-only/MIT", means: "LGPL-3.0-only OR MIT"),
+      spelling("L-3", "GPLv3 or Expat License", means: "GPL-3.0-only OR MIT"),
+    ])
     expect run_command(ruled) == CommandResult {
       stdout: """
         desktop: credited 3 components in NOTICES-desktop.txt
@@ -882,9 +858,9 @@ test "with rulings too, the whole folder and the summary are the model's" (seed:
       world.add_rulings(edit rng)
       expected = world.expected_run(files_in_folder())
       write_file("in.json", world.inventory_json())
-      write_file("strict.json", world.policy_json())
+      write_file("drawn.json", world.policy_json())
       write_file("rulings.json", world.rulings_json())
-      expect run_command(ruled)
+      expect run_command("in.json --policy drawn.json --rulings rulings.json --out out")
         == CommandResult { exit_code: expected.exit_code, stdout: expected.summary }
       for name, contents in expected.files { expect read_file("out/{name}") == contents }
       expect io.list_names("out").all(name => expected.files.has(name))
@@ -892,22 +868,8 @@ test "with rulings too, the whole folder and the summary are the model's" (seed:
   )
 }
 
-// Writes an inventory in which desktop and sdk ship these components.
-fn write_release(desktop: [Text], sdk: [Text]) {
-  write_case(
-    "\"desktop\": \{\"ships\": {json.encode(desktop)}}, \"sdk\": \{\"ships\": {json.encode(sdk)}}",
-    `
-      "zip": {"license": "MIT", "copyrights": ["Copyright 2020 Ann Lee"]},
-      "font": {"license": "Apache-2.0", "copyrights": ["Copyright 2021 Bo Chen"], "ships": ["zip"]},
-      "http": {"license": "Apache 2.0", "copyrights": ["Copyright 2022 Cy Diaz"]},
-      "packer": {"license": "GPL-3.0-only"}
-      `,
-    `
-      "L-1": {"written": "Apache 2.0", "means": "Apache-2.0", why},
-      "L-2": {"written": "MIT License", "means": "MIT", why}
-      `,
-  )
-}
+const both_ready = `"desktop": {"ships": ["font"]}, "sdk": {"ships": ["zip"]}`
+const sdk_blocked = `"desktop": {"ships": ["font"]}, "sdk": {"ships": ["zip", "packer"]}`
 
 const sdk_credited = "sdk: credited 1 component in NOTICES-sdk.txt\n"
 const desktop_credited = "desktop: credited 2 components in NOTICES-desktop.txt\n"
@@ -922,7 +884,7 @@ const packer_blocks_sdk = """
 
 test "only the named product gets a file, and it's the one that a full run writes" with scenarios {
   with_tool(() => {
-    write_release(["font"], ["zip"])
+    write_inventory(both_ready)
     expect run_command("{strict} --product sdk") == CommandResult { stdout: sdk_credited }
     expect io.list_names("out") == ["NOTICES-sdk.txt", "UNRESOLVED.txt"]
 
@@ -934,7 +896,7 @@ test "only the named product gets a file, and it's the one that a full run write
 
 test "another product's file stays, even if it's out of date" with scenarios {
   with_tool(() => {
-    write_release(["font"], ["zip"])
+    write_inventory(both_ready)
     for name in ["desktop", "sdk"] { write_file("out/NOTICES-{name}.txt", old_notices(name)) }
     expect run_command("--product sdk {strict}") == CommandResult { stdout: sdk_credited }
     expect credited_under("sdk", "zip") == "MIT"
@@ -946,7 +908,7 @@ test "another product's case doesn't fail the run, but is listed and costs it it
     with scenarios {
   had_file = each(false, true)
   with_tool(() => {
-    write_release(["font"], ["zip", "packer"])
+    write_inventory(sdk_blocked)
     if had_file { write_file("out/NOTICES-sdk.txt", old_notices("sdk")) }
     lost = if had_file { "sdk: BLOCKED by 1 component, removed NOTICES-sdk.txt\n" } else { "" }
     expect run_command("{strict} --product desktop")
@@ -958,7 +920,7 @@ test "another product's case doesn't fail the run, but is listed and costs it it
 
 test "a named product that's blocked loses its file, and exits with 1" with scenarios {
   with_tool(() => {
-    write_release(["font"], ["zip", "packer"])
+    write_inventory(sdk_blocked)
     for name in ["desktop", "sdk"] { write_file("out/NOTICES-{name}.txt", old_notices(name)) }
     expect run_command("{strict} --product sdk")
       == CommandResult { exit_code: 1, stdout: "sdk: BLOCKED by 1 component, see UNRESOLVED.txt\n" }
@@ -971,7 +933,11 @@ test "a named product that's blocked loses its file, and exits with 1" with scen
 
 test "naming a product doesn't change the leftovers or the rulings' lines" with scenarios {
   with_tool(() => {
-    write_release(["http"], ["zip"])
+    write_inventory(`"desktop": {"ships": ["http"]}, "sdk": {"ships": ["zip"]}`)
+    write_rulings([
+      spelling("L-1", "Apache 2.0", means: "Apache-2.0"),
+      spelling("L-2", "MIT License", means: "MIT"),
+    ])
     for name in ["desktop", "studio"] { write_file("out/NOTICES-{name}.txt", old_notices(name)) }
     expect run_command("{ruled} --product sdk") == CommandResult {
       stdout: """
@@ -991,7 +957,7 @@ test "naming a product doesn't change the leftovers or the rulings' lines" with 
 test "anything but one product's exact name is refused, and no file changes" with scenarios {
   name = each("Desktop", "desktop ", "desk", "", "studio", "../sdk", `a "b" \c`, "x".repeat(500))
   with_tool(() => {
-    write_release(["font"], ["zip"])
+    write_inventory(both_ready)
     write_file("out/NOTICES-studio.txt", old_notices("studio"))
     expect run_command("{strict} --product '{name}'") == CommandResult {
       exit_code: 2,
@@ -1006,14 +972,14 @@ test "anything but one product's exact name is refused, and no file changes" wit
 
 test "what a full run refuses is refused, even if it only concerns another product" with scenarios {
   (path, contents) = each(
-    ("in.json", inventory_json.replace(`"(c) Bo"`, `" "`)),
-    ("in.json", inventory_json.replace(`"sdk"`, `"a/b"`)),
-    ("in.json", inventory_json.replace(`"sdk"`, `"APP"`)),
-    ("in.json", inventory_json.replace(`"GPL": "Share`, `"Apache 2.0": "Share`)),
-    ("out/NOTICES-sdk.txt", inventory_json),
+    ("in.json", first_inventory.replace(`"(c) Bo"`, `" "`)),
+    ("in.json", first_inventory.replace(`"sdk"`, `"a/b"`)),
+    ("in.json", first_inventory.replace(`"sdk"`, `"APP"`)),
+    ("in.json", first_inventory.replace(`"GPL-3.0-only": "Share`, `"Apache 2.0": "Share`)),
+    ("out/NOTICES-sdk.txt", first_inventory),
   )
   with_tool(() => {
-    write_file("rulings.json", `{"L-1": {"written": "Apache 2.0", "means": "MIT", "reason": "x"}}`)
+    write_rulings([spelling("L-1", "Apache 2.0", means: "MIT")])
     write_file("out/UNRESOLVED.txt", "old")
     write_file(path, contents)
     before = files_in_folder()
@@ -1038,10 +1004,11 @@ test "as products are released one at a time, the folder and the summary are the
       named = world.random_product(edit rng) else continue
       expected = world.expected_run(files_in_folder(), named)
       write_file("in.json", world.inventory_json())
-      write_file("strict.json", world.policy_json())
+      write_file("drawn.json", world.policy_json())
       write_file("rulings.json", world.rulings_json())
-      expect run_command("{ruled} --product '{named}'")
-        == CommandResult { exit_code: expected.exit_code, stdout: expected.summary }
+      expect run_command(
+        "in.json --policy drawn.json --rulings rulings.json --out out --product '{named}'"
+      ) == CommandResult { exit_code: expected.exit_code, stdout: expected.summary }
       for name, contents in expected.files { expect read_file("out/{name}") == contents }
       expect io.list_names("out").all(name => expected.files.has(name))
     }
@@ -1060,7 +1027,7 @@ test "two releases at once act as if one ran after the other" with scenarios {
 test "whatever fails, a release keeps a ready product's file, and one that ends drops a blocked one's"
     with scenarios {
   with_tool(() => {
-    write_file("in.json", inventory_of(`"app": {}, "cli": {"ships": ["packer"]}, "sdk": {}`))
+    write_inventory(`"app": {}, "cli": {"ships": ["packer"]}, "sdk": {}`)
     for name in ["app", "cli", "sdk"] { write_file("out/NOTICES-{name}.txt", "signed off") }
 
     var exit_code = 0
@@ -1085,25 +1052,17 @@ test "only a blocked product's obstacle stops another's release" with scenarios 
   })
 }
 
-// Writes an inventory in which sdk, web and cli are blocked, and desktop and agent are ready.
-fn write_five_products() {
-  write_case(
-    `
-      "sdk": {"ships": ["zip", "chart"]}, "desktop": {"ships": ["zip"]},
-      "web": {"ships": ["packer"]}, "cli": {"ships": ["packer", "chart"]},
-      "agent": {"ships": ["zip"]}
-      `,
-    `
-      "zip": {"license": "MIT"}, "chart": {"license": "MPL-2.0"},
-      "packer": {"license": "GPL-3.0-only"}
-      `,
-    `"L-1": {"written": "MIT License", "means": "MIT", why}`,
-  )
-}
+// Under the strict policy, sdk, web and cli are blocked, and desktop and agent are ready.
+const five_products = `
+  "sdk": {"ships": ["zip", "chart"]}, "desktop": {"ships": ["zip"]},
+  "web": {"ships": ["packer"]}, "cli": {"ships": ["packer", "chart"]},
+  "agent": {"ships": ["zip"]}
+  `
 
 test "a release names the other products whose files it removed, and says so once" with scenarios {
   with_tool(() => {
-    write_five_products()
+    write_inventory(five_products)
+    write_rulings([spelling("L-1", "MIT License", means: "MIT")])
     for name in ["sdk", "cli", "agent", "old"] {
       write_file("out/NOTICES-{name}.txt", old_notices(name))
     }
@@ -1128,7 +1087,7 @@ test "a release names the other products whose files it removed, and says so onc
 
 test "a named product that's blocked has its usual line, ahead of the others'" with scenarios {
   with_tool(() => {
-    write_five_products()
+    write_inventory(five_products)
     write_file("out/NOTICES-sdk.txt", "Signed off by hand.\n")
     write_file("out/NOTICES-cli.txt", old_notices("cli"))
     expect run_command("{strict} --product cli") == CommandResult {
@@ -1175,7 +1134,7 @@ test "a release says that it removed just what has gone, whatever was in the fol
 ) with scenarios {
   with_tool(() => {
     scenarios.main_host().edit_disk(disk => { disk.ignores_case = ignores_case })
-    write_five_products()
+    write_inventory(five_products)
     io.make_folders("out")
     for at, product in ["sdk", "web", "cli", "agent", "old"] {
       occupants[at].put_in_place_of(product)
@@ -1207,7 +1166,7 @@ fn run_failing(command: Str, call: Int) -> CommandResult? {
 test "whichever call fails, a release that ends says that it removed just what has gone"
     with scenarios {
   with_tool(() => {
-    write_five_products()
+    write_inventory(five_products)
     var call = 0
     loop {
       for name in ["sdk", "cli", "old"] { write_file("out/NOTICES-{name}.txt", old_notices(name)) }
@@ -1226,7 +1185,7 @@ test "whichever call fails, either no file changes or the obsolete ones go with 
   command = each(strict, "{strict} --product desktop")
   obsolete: List<Text> = ["sdk", "cli", "old", "older"]
   with_tool(() => {
-    write_five_products()
+    write_inventory(five_products)
     var call = 0
     loop {
       for product in obsolete {
@@ -1261,7 +1220,7 @@ test "whichever call fails, either no file changes or the obsolete ones go with 
 
 test "with no old list, an error in removing it doesn't keep the obsolete files" with scenarios {
   with_tool(() => {
-    write_five_products()
+    write_inventory(five_products)
     var met_count = 0
     for change in 0..3 {
       for product in ["sdk", "old"] {
@@ -1282,7 +1241,7 @@ test "with no old list, an error in removing it doesn't keep the obsolete files"
 test "a product's name may have 243 bytes" with scenarios {
   name = "é".repeat(121) + "x"
   with_tool(() => {
-    write_file("in.json", inventory_of("\"{name}\": \{}"))
+    write_inventory("\"{name}\": \{}")
     expect run_command(strict)
       == CommandResult { stdout: "{name}: credited 0 components in NOTICES-{name}.txt\n" }
     expect read_file("out/NOTICES-{name}.txt") == old_notices(name)
@@ -1299,7 +1258,7 @@ test "a product whose name can't be in its file's is refused, and no file change
     ("kiosk\u{10fe80}", "has a character from U+10FE80 to U+10FEFF"),
   )
   with_tool(() => {
-    write_file("in.json", inventory_of("\"sdk\": \{\"ships\": [\"zip\"]}, \"{name}\": \{}"))
+    write_inventory("\"sdk\": \{\"ships\": [\"zip\"]}, \"{name}\": \{}")
     for product in ["old", "sdk"] {
       write_file("out/NOTICES-{product}.txt", old_notices(product))
     }
@@ -1331,7 +1290,7 @@ test "a product gets a file of exactly its name, or is refused since the disk ca
   name = random_long_name(edit rng)
   file = "NOTICES-{name}.txt"
   with_tool(() => {
-    write_file("in.json", inventory_of("{json.quote(name)}: \{}"))
+    write_inventory("{json.quote(name)}: \{}")
     write_file("out/UNRESOLVED.txt", "old")
     result = run_command(strict)
     if file.size > 255 or system.raw_name_bytes(file) != file.bytes {
