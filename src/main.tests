@@ -147,20 +147,30 @@ test "a blocked product loses its old file, even if another's can't be removed" 
   })
 }
 
+// Runs the command on a world's inputs, and compares its exit code, its summary and the whole
+// folder with the model's.
+fn expect_model_run(world: model.World, with_rulings: Bool = false, named: Text? = none) {
+  var command = "in.json --policy drawn.json --out out"
+  write_file("in.json", world.inventory_json())
+  write_file("drawn.json", world.policy_json())
+  if with_rulings {
+    write_file("rulings.json", world.rulings_json())
+    command += " --rulings rulings.json"
+  }
+
+  if named is some(product) { command += " --product '{product}'" }
+
+  expected = world.expected_run(if io.exists("out") { files_in_folder() } else { Map() }, named)
+  expect run_command(command)
+    == CommandResult { exit_code: expected.exit_code, stdout: expected.summary }
+  for name, contents in expected.files { expect read_file("out/{name}") == contents }
+  expect io.list_names("out").all(name => expected.files.has(name))
+}
+
 test "each run leaves the model's files, whatever the earlier runs left" (seed: u32)
     with scenarios {
   var rng = random.new(seed)
-  with_tool(
-    () => for _ in 0..4 {
-      world = model.random_world(edit rng)
-      expected = world.expected_run()
-      write_file("in.json", world.inventory_json())
-      write_file("drawn.json", world.policy_json())
-      expect run_command("in.json --policy drawn.json --out out")
-        == CommandResult { exit_code: expected.exit_code, stdout: expected.summary }
-      for name, contents in expected.files { expect read_file("out/{name}") == contents }
-    }
-  )
+  with_tool(() => for _ in 0..4 { expect_model_run(model.random_world(edit rng)) })
 }
 
 fn files_in_folder() -> Map<Text, Text> {
@@ -179,13 +189,7 @@ test "the whole folder is the model's, as products come and go among other files
 
       var world = model.random_world(edit rng)
       world.rename_products(edit rng)
-      expected = world.expected_run(files_in_folder())
-      write_file("in.json", world.inventory_json())
-      write_file("drawn.json", world.policy_json())
-      expect run_command("in.json --policy drawn.json --out out")
-        == CommandResult { exit_code: expected.exit_code, stdout: expected.summary }
-      for name, contents in expected.files { expect read_file("out/{name}") == contents }
-      expect io.list_names("out").all(name => expected.files.has(name))
+      expect_model_run(world)
     }
   )
 }
@@ -856,14 +860,7 @@ test "with rulings too, the whole folder and the summary are the model's" (seed:
       var world = model.random_world(edit rng)
       if rng.below(2) == 0 { world.rename_products(edit rng) }
       world.add_rulings(edit rng)
-      expected = world.expected_run(files_in_folder())
-      write_file("in.json", world.inventory_json())
-      write_file("drawn.json", world.policy_json())
-      write_file("rulings.json", world.rulings_json())
-      expect run_command("in.json --policy drawn.json --rulings rulings.json --out out")
-        == CommandResult { exit_code: expected.exit_code, stdout: expected.summary }
-      for name, contents in expected.files { expect read_file("out/{name}") == contents }
-      expect io.list_names("out").all(name => expected.files.has(name))
+      expect_model_run(world, with_rulings: true)
     }
   )
 }
@@ -1002,15 +999,7 @@ test "as products are released one at a time, the folder and the summary are the
       if rng.below(3) == 0 { world.rename_products(edit rng) }
       if rng.below(2) == 0 { world.add_rulings(edit rng) }
       named = world.random_product(edit rng) else continue
-      expected = world.expected_run(files_in_folder(), named)
-      write_file("in.json", world.inventory_json())
-      write_file("drawn.json", world.policy_json())
-      write_file("rulings.json", world.rulings_json())
-      expect run_command(
-        "in.json --policy drawn.json --rulings rulings.json --out out --product '{named}'"
-      ) == CommandResult { exit_code: expected.exit_code, stdout: expected.summary }
-      for name, contents in expected.files { expect read_file("out/{name}") == contents }
-      expect io.list_names("out").all(name => expected.files.has(name))
+      expect_model_run(world, with_rulings: true, named: named)
     }
   )
 }

@@ -282,7 +282,7 @@ fn World.leftover_of(self, file: Str, contents: Str) -> Text? {
 
 // `before` has the files that are in the folder when the run starts, and `named` is what
 // `--product` gives.
-pub fn World.expected_run(self, before: Map<Text, Text> = Map(), named: Text? = none) -> Expected {
+pub fn World.expected_run(self, before: Map<Text, Text>, named: Text?) -> Expected {
   var summary = "", files = Map<Text, Text?>(), sections = List<Text>(), exit_code: u8 = 0
   var others_lost = ""
   for file, contents in before { files[file] = contents }
