@@ -136,12 +136,14 @@ spec fn is_cited(credits: [Credit], name: Str, at: Int) -> Bool {
   }
 }
 
+pub fn component_count(count: Int) -> Text { count.with_noun("component", "components") }
+
 // The list has a section for each blocked product, and is empty if there are none.
 pub fn unresolved_text(outcomes: Map<ProductName, Outcome>) -> Text {
   var sections = List<Text>()
   for product, outcome in outcomes {
     :blocked(cases) = outcome else continue
-    var section = "{product} is blocked by {cases.size.with_noun("component", "components")}\n"
+    var section = "{product} is blocked by {component_count(cases.size)}\n"
     for case in cases {
       users = if case.is_direct { ["the product itself"] + case.used_by } else { case.used_by }
       section += "  {case.name}\n    {explain(case.problem)}\n"

@@ -1,18 +1,19 @@
 // notices INVENTORY --policy FILE [--rulings FILE] --out FOLDER [--product NAME]
 //
-// Reads the input files, decides each product's notices, and writes the output folder.
+// Reads the input files, decides each product's notices, writes the output folder and prints a
+// summary.
 import cli
 import io
 import system
-import ./documents
 import ./inputs { Inputs }
-import ./inventory as inventories { Line, ProductName }
+import ./inventory as inventories { ProductName }
 import ./mistake { Mistake }
-import ./notices { Outcome, are_decided }
-import ./output { Removed }
+import ./notices { are_decided }
+import ./output
 import ./policy as policies
 import ./rulings as all_rulings { Rulings }
-import ./usage { Usage }
+import ./summary { Report }
+import ./usage
 
 // Writes a third-party notices file for each product, and a list of unresolved cases.
 data Options {
@@ -33,9 +34,6 @@ Options is cli.Cli {
 
 // The ways that a run can fail. Each one holds the message for the user.
 type Failure = bad_input(Text) | write_failed(Text)
-
-// What a finished run did.
-data Report { outcomes: Map<ProductName, Outcome>, removed: Removed, usages: Map<Line, Usage> }
 
 // Files only change by `output.write`, and only `run` calls that, so their claims cover every
 // change.
@@ -93,40 +91,23 @@ fn run(options: Options) -> Report {
   inputs = Inputs { inventory, policy: Frozen.of(policy), rulings }
   outcomes = notices.decide_all(inputs)
   usages = usage.of_rulings(inputs)
-  removed = save(options, outcomes) catch io.Error(e) {
+  removed = {
+    refuse_to_overwrite_inputs(options, outcomes.keys())
+    output.write(options.out.path(), outcomes, options.product)
+  } catch io.Error(e) {
     fail Failure.write_failed("the output is incomplete: {e.unquoted()}")
   }
 
   Report { outcomes, removed, usages }
 }
 
-fn save(options: Options, outcomes: Map<ProductName, Outcome>) -> Removed {
+fn refuse_to_overwrite_inputs(options: Options, products: [ProductName]) {
   files: List<cli.File?> = [options.inventory, options.policy, options.rulings]
   for file in files {
     input = file else continue
-    if output.would_overwrite(options.out.path(), outcomes.keys(), input.path()) {
+    if output.would_overwrite(options.out.path(), products, input.path()) {
       fail Failure.bad_input("{input.path()}: the output would overwrite it")
     }
-  }
-
-  output.write(options.out.path(), outcomes, options.product)
-}
-
-fn components(count: Int) -> Text { count.with_noun("component", "components") }
-
-fn summary(product: ProductName, outcome: Outcome) -> Text {
-  match outcome {
-    :ready(ready) =>
-      "{product}: credited {components(ready.credits.size)} in {documents.notices_name(product)}"
-    :blocked(cases) => "{product}: BLOCKED by {components(cases.size)}, see {documents.list_name}"
-  }
-}
-
-fn describe(how: Usage) -> Text {
-  match how {
-    :used(products) => "used in {products.join(", ")}"
-    :stale => "stale"
-    :unused => "unused"
   }
 }
 
@@ -149,32 +130,16 @@ fn main() -> u8 {
   }
 
   options = cli.read<Options>("notices", reject_repeats: true) catch e { return cli.report(e) }
-  Report { outcomes, removed, usages } = run(options) catch failure {
+  report = run(options) catch failure {
     return match failure {
       :bad_input(message) => report_error(2, message)
       :write_failed(message) => report_error(3, message)
     }
   }
 
-  for product, outcome in outcomes {
-    if output.is_selected(product, options.product) { Console.print(summary(product, outcome)) }
-  }
+  for line in summary.lines(report, options.product) { Console.print(line) }
 
-  for product, outcome in outcomes {
-    if outcome is :blocked(cases) and removed.others.has(product) {
-      Console.print(
-        "{product}: BLOCKED by {components(cases.size)}, removed {documents.notices_name(product)}"
-      )
-    }
-  }
-
-  for product in removed.leftovers {
-    Console.print("{product}: not in the inventory, removed {documents.notices_name(product)}")
-  }
-
-  for ruling, how in usages { Console.print("ruling {ruling}: {describe(how)}") }
-
-  is_blocked = outcomes.any(
+  is_blocked = report.outcomes.any(
     (product, outcome) => output.is_selected(product, options.product) and outcome is :blocked(_)
   )
 
