@@ -10,6 +10,9 @@ pub data Credit { name: Line, copyrights: List<Line>, terms: List<Terms> }
 // A chosen license. `text_at` is the position of its text among those of the notices file.
 pub data Terms { key: Key, name: Text, text_at: Size }
 
+// What a component offers, the policy that applies to it, and the best acceptable choice, if any.
+pub data Choice { offer: Offer, policy: Frozen<Policy>, best: Set<Key>? }
+
 // Why a component can't be credited.
 pub type Problem =
   | not_in_inventory
@@ -105,6 +108,24 @@ pub spec fn is_in_order(inputs: Inputs, product: Str, name: Line) -> Bool {
     }
 }
 
+// Chooses a component's licenses in a product. Its texts play no part in that.
+pub fn choose(inputs: Inputs, product: Str, name: Line, component: Component) -> Choice
+    fails Problem {
+  if inputs.stale_finding(name, component) is some(finding) {
+    fail Problem.stale_finding(finding.name, finding.written, component.license)
+  }
+
+  written = inputs.license_of(name, component)
+  offer = parse_offer(written) catch e {
+    if written.is_blank() { fail Problem.no_license }
+    fail Problem.unreadable_license(written, "{e.message} at character {e.offset + 1}")
+  }
+
+  policy = inputs.policy_for(product, name, component)
+  best = policy.choose(offer)
+  Choice { offer, policy, best }
+}
+
 // Credits a component, and adds the texts that it needs to `wordings`.
 pub fn of(inputs: Inputs, product: Str, name: Line, edit wordings: Wordings) -> Credit
     fails Problem {
@@ -120,19 +141,9 @@ pub fn of(inputs: Inputs, product: Str, name: Line, edit wordings: Wordings) -> 
   }
 
   component = inputs.inventory.components.get(name) else fail Problem.not_in_inventory
-  if inputs.stale_finding(name, component) is some(finding) {
-    fail Problem.stale_finding(finding.name, finding.written, component.license)
-  }
-
-  written = inputs.license_of(name, component)
-  offer = parse_offer(written) catch e {
-    if written.is_blank() { fail Problem.no_license }
-    fail Problem.unreadable_license(written, "{e.message} at character {e.offset + 1}")
-  }
-
+  Choice { offer, policy, best: choice } = choose(inputs, product, name, component)
   names = offer.names()
-  policy = inputs.policy_for(product, name, component)
-  chosen = policy.choose(offer) else fail refusal(written, names, policy)
+  chosen = choice else fail refusal(inputs.license_of(name, component), names, policy)
   own_texts = inputs.texts_of(name, component)
   for key, _ in own_texts {
     if not names.has(key) { fail Problem.text_not_on_offer(key) }

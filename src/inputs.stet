@@ -119,7 +119,7 @@ pub fn Inputs.exceptions_for(
   var applying = Map<Key, Line>()
   if @stale_finding(name, component) is none and @rulings.exceptions.get(name) is some(exceptions) {
     for key, exception in exceptions {
-      if exception.written == component.license and exception.products.has(product) {
+      if not exception.is_stale(component) and exception.products.has(product) {
         applying[key] = exception.name
       }
     }

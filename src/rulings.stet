@@ -1,7 +1,7 @@
 // The recorded decisions that resolve cases, and reading them from their file.
 import json { Json }
 import ./forbidden { forbidden_in, names_license }
-import ./inventory { Line, looks_blank }
+import ./inventory { Component, Line, looks_blank }
 import ./license { Key, parse_license, parse_offer }
 import ./mistake { Mistake }
 import ./policy { Policy }
@@ -33,6 +33,9 @@ data Entry {
 Entry is Json { null_is_none = false }  // Or a null component would make a finding a spelling.
 
 pub fn Rulings.new() -> Rulings { Rulings {} }
+
+// Whether it was made for another license field than its component has now.
+pub fn Exception.is_stale(self, component: Component) -> Bool { @written != component.license }
 
 // Whether each ruling is for just the component, the license field and the products that its entry
 // names, and says what its entry does.

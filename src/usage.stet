@@ -1,7 +1,7 @@
 // Which products each ruling was used in, and which rulings have gone stale.
+import ./credit
 import ./inputs { Inputs }
 import ./inventory { Component, Line, Product, ProductName }
-import ./license { parse_offer }
 
 pub type Usage = used(List<ProductName>) | stale | unused
 
@@ -42,8 +42,10 @@ fn exceptions_used(inputs: Inputs, product: Str, name: Line, component: Componen
   exceptions = inputs.exceptions_for(product, name, component)
   if exceptions.is_empty() { return [] }
 
-  offer = parse_offer(inputs.license_of(name, component)) catch _ { return [] }
-  chosen = inputs.policy_for(product, name, component).choose(offer) else return []
+  // The product's outcome can't tell us the choice. A blocked one keeps no credits, and a component
+  // that blocks over a text never gets one, yet their exceptions count as used.
+  choice = credit.choose(inputs, product, name, component) catch _ { return [] }
+  chosen = choice.best else return []
   exceptions.filter_map((key, ruling) => if chosen.has(key) and not inputs.policy.ranks.has(key) {
     copy ruling
   } else {
@@ -57,7 +59,7 @@ fn stale_rulings(inputs: Inputs) -> Set<Line> {
   for name, component in inputs.inventory.components {
     if inputs.stale_finding(name, component) is some(finding) { stale.add(finding.name) }
     for _, exception in inputs.rulings.exceptions.get(name) else continue {
-      if exception.written != component.license { stale.add(exception.name) }
+      if exception.is_stale(component) { stale.add(exception.name) }
     }
   }
 
