@@ -1,24 +1,15 @@
 import unicode
-import ./inventory as inventories
-import ./policy as policies
-import ./rulings as all_rulings
+import ./fixtures { exception, finding, inputs_from, inventory_json, rulings_json }
+import ./inventory { ProductName }
 
 const house = `{"prefer": ["MIT", "Zlib", "ISC", "Apache-2.0"], "forbid": ["GPL-3.0"]}`
-const standard_texts = `{"MIT": "mit text", "Zlib": "zlib text", "Apache-2.0": "apache text"}`
+const standard_texts = `"MIT": "mit text", "Zlib": "zlib text", "Apache-2.0": "apache text"`
 
 // Credits the component that has this JSON, and returns each chosen license with its text.
-fn terms_for(component: Str, name: Line = "lib", rulings: Str = "\{}") -> List<(Text, Text)> {
-  inventory = inventories.parse(
-    `{"products": {}, "components": {"lib": ` + component + `}, "texts": ` + standard_texts + "}"
-  )
+fn terms_for(component: Str, name: Line = "lib", rulings: [Text] = []) -> List<(Text, Text)> {
+  inventory = inventory_json(components: `"lib": ` + component, texts: standard_texts)
+  inputs = inputs_from(inventory, house, rulings_json(rulings))
   var wordings = Wordings.new()
-  policy = policies.parse(house)
-  inputs = Inputs {
-    inventory,
-    policy: Frozen.of(policy),
-    rulings: all_rulings.parse(rulings, policy),
-  }
-
   credit = of(inputs, "app", name, edit wordings)
   credit.terms.map(terms => (terms.name, wordings.texts[terms.text_at]))
 }
@@ -90,7 +81,7 @@ test "a text, a name or a copyright line is blank just when a reader would see n
     inventory.texts["mit"] = text
     expect text_of(inventory, Map(), "mit") == if is_seen { text } else { none }
     expect (Line.of(text) is not none) == is_seen
-    expect (inventories.ProductName.of(text) is not none) == (is_seen and c is not '/' | '\\')
+    expect (ProductName.of(text) is not none) == (is_seen and c is not '/' | '\\')
   }
 }
 
@@ -109,10 +100,8 @@ test "a license that isn't chosen needs no text" {
   expect terms_for(`{"license": "ISC OR MIT"}`) == [("MIT", "mit text")]
 }
 
-// Returns a file of rulings that has one finding for lib.
-fn finding_of(written: Str, means: Str) -> Text {
-  "\{\"L-1\": \{\"component\": \"lib\", \"written\": \"{written}\", \"means\": \"{means}\", \"reason\": \"Checked.\"}}"
-}
+// Returns rulings that are just one finding for lib.
+fn finding_of(written: Str, means: Str) -> List<Text> { [finding("L-1", "lib", written, means)] }
 
 test "a finding can supply a missing license, but not a missing entry or a forbidden choice" {
   expect terms_for("\{}", rulings: finding_of("", "GPL-3.0 OR MIT")) == [("MIT", "mit text")]
@@ -121,11 +110,9 @@ test "a finding can supply a missing license, but not a missing entry or a forbi
     ["GPL-3.0"],
     [],
   )
-  expect terms_for(
-    "\{}",
-    "other",
-    finding_of("", "MIT").replace("lib", "other"),
-  ) fails Problem.not_in_inventory
+  expect terms_for("\{}", "other", [
+    finding("L-1", "other", "", means: "MIT"),
+  ]) fails Problem.not_in_inventory
 }
 
 test "a stale finding blocks ahead of any other problem, or of none" {
@@ -165,10 +152,7 @@ test "a text doesn't move over another, and a blank one isn't dropped" {
 }
 
 test "a license that's allowed isn't said to stand in the way" {
-  rulings = `
-    {"L-1": {"component": "lib", "written": "OFL AND Odd", "allow": "OFL", "products": ["app"],
-    "reason": "Checked."}}
-    `
+  rulings = [exception("L-1", "lib", "OFL AND Odd", allow: "OFL", products: ["app"])]
   expect terms_for(
     `{"license": "OFL AND Odd"}`,
     rulings: rulings,

@@ -1,5 +1,19 @@
 // Builds the inputs that tests start from.
 import json
+import ./inputs { Inputs }
+import ./inventory as inventories
+import ./policy as policies
+import ./rulings as all_rulings
+
+// Reads what the three input files would hold, as a run does.
+pub fn inputs_from(inventory: Str, policy: Str, rulings: Str = "\{}") -> Inputs {
+  house = policies.parse(policy)
+  Inputs {
+    inventory: inventories.parse(inventory),
+    policy: Frozen.of(house),
+    rulings: all_rulings.parse(rulings, house),
+  }
+}
 
 // Each argument has the members of a JSON object, without the braces.
 pub fn inventory_json(products: Str = "", components: Str = "", texts: Str = "") -> Text {

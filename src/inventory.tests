@@ -1,4 +1,5 @@
 import system
+import ./fixtures { inventory_json }
 
 const sample = """
   \{
@@ -45,10 +46,7 @@ test "a text is found whatever the case of its license's name" {
 }
 
 fn mistake_in(products: Str = "", components: Str = "") -> Text? {
-  _ = parse(`{"products": {` + products + `}, "components": {` + components + "}}") catch e {
-    return e.message
-  }
-
+  _ = parse(inventory_json(products, components)) catch e { return e.message }
   none
 }
 

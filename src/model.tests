@@ -2,11 +2,9 @@
 import json
 import random
 import ./documents
+import ./fixtures { inputs_from }
 import ./inputs { Inputs }
-import ./inventory as inventories
 import ./notices
-import ./policy as policies
-import ./rulings as all_rulings
 import ./usage
 
 // These are different components, in the order that they're credited.
@@ -83,6 +81,16 @@ fn Choice.ways(self) -> List<List<Int>> {
     :one(mention) => [[mention.license]]
     :both(left, right) => left.ways().flat_map(a => right.ways().map(b => a + b))
     :either(left, right) => left.ways() + right.ways()
+  }
+}
+
+fn Ruling.kind(self) -> Str {
+  if @effect is :allows(_, _) {
+    "exception"
+  } else if @part is none {
+    "spelling"
+  } else {
+    "finding"
   }
 }
 
@@ -565,27 +573,32 @@ pub fn random_stray_file(edit rng: random.Rng) -> (Text, Text) {
   (drawn[0] + product + drawn[1], drawn[2] + "Third-party notices for " + drawn[3..].join(""))
 }
 
+fn World.inputs(self) -> Inputs {
+  inputs_from(@inventory_json(), @policy_json(), @rulings_json())
+}
+
+// Compares the first product's file, or what blocks it, with the model's. Returns its list of
+// cases, if it's blocked.
+fn compare_first_product(world: World, inputs: Inputs) -> Text? {
+  outcome = notices.decide(inputs, "sdk", inputs.inventory.products["sdk"])
+  if outcome is :ready(ready) {
+    expect world.expected_cases(0) is none
+    expect documents.notices_text("sdk", ready) == world.expected_file(0)
+    return none
+  }
+
+  list = documents.unresolved_text(Map.of_pairs([("sdk", outcome)]))
+  expect list == world.expected_cases(0)
+  list
+}
+
 test "a product's file, or what blocks it, matches the model" {
   var rng = random.new(1), ready_count = 0, lists = ""
   for _ in 0..2000 {
     world = random_world(edit rng)
-    inventory = inventories.parse(world.inventory_json())
-    policy = policies.parse(world.policy_json())
-    match notices.decide(
-      Inputs { inventory, policy: Frozen.of(policy) },
-      "sdk",
-      inventory.products["sdk"],
-    ) {
-      :ready(ready) => {
-        expect world.expected_cases(0) is none
-        expect documents.notices_text("sdk", ready) == world.expected_file(0)
-        ready_count += 1
-      }
-      :blocked(cases) => {
-        list = documents.unresolved_text(Map.of_pairs([("sdk", :blocked(cases))]))
-        expect list == world.expected_cases(0)
-        lists += list
-      }
+    match compare_first_product(world, world.inputs()) {
+      some(list) => lists += list
+      none => ready_count += 1
     }
   }
 
@@ -604,26 +617,13 @@ test "with rulings, a product's file, what blocks it and what it uses match the 
   for _ in 0..4000 {
     var world = random_world(edit rng)
     world.add_rulings(edit rng)
-    policy = policies.parse(world.policy_json())
-    inputs = Inputs {
-      inventory: inventories.parse(world.inventory_json()),
-      policy: Frozen.of(policy),
-      rulings: all_rulings.parse(world.rulings_json(), policy),
-    }
-
-    match notices.decide(inputs, "sdk", inputs.inventory.products["sdk"]) {
-      :ready(ready) => {
-        expect world.expected_cases(0) is none
-        expect documents.notices_text("sdk", ready) == world.expected_file(0)
-        seen.push("ready")
-        for at in world.shipped(0) {
-          if world.as_read(at).own_texts != world.parts[at].own_texts { seen.push("moved") }
-        }
-      }
-      :blocked(cases) => {
-        list = documents.unresolved_text(Map.of_pairs([("sdk", :blocked(cases))]))
-        expect list == world.expected_cases(0)
-        seen.push(list)
+    inputs = world.inputs()
+    if compare_first_product(world, inputs) is some(list) {
+      seen.push(list)
+    } else {
+      seen.push("ready")
+      for at in world.shipped(0) {
+        if world.as_read(at).own_texts != world.parts[at].own_texts { seen.push("moved") }
       }
     }
 
@@ -646,14 +646,4 @@ test "with rulings, a product's file, what blocks it and what it uses match the 
     "finding used", "finding stale", "exception used", "exception stale", "exception unused",
   ]
   for effect in effects { expect seen.count(each => each.contains(effect)) >= 20 }
-}
-
-fn Ruling.kind(self) -> Str {
-  if @effect is :allows(_, _) {
-    "exception"
-  } else if @part is none {
-    "spelling"
-  } else {
-    "finding"
-  }
 }

@@ -1,7 +1,9 @@
+import json
 import tasks
 import ./documents
-import ./inventory as inventories
-import ./policy as policies
+import ./fixtures { inputs_from, inventory_json }
+
+const house = `{"prefer": ["MIT"], "forbid": ["GPL"]}`
 
 const components = `
   "ui": {"license": "MIT", "copyrights": ["(c) Ann", "(c) Bo"], "ships": ["Zip"], "builds_with": ["cc"]},
@@ -12,11 +14,8 @@ const components = `
   `
 
 fn outcome_for(ships: List<Line>) -> Outcome {
-  inventory = inventories.parse(
-    `{"products": {}, "texts": {"MIT": "Use it."}, "components": {` + components + "}}"
-  )
-  policy = policies.parse(`{"prefer": ["MIT"], "forbid": ["GPL"]}`)
-  decide(Inputs { inventory, policy: Frozen.of(policy) }, "app", Product { ships })
+  inventory = inventory_json(components: components, texts: `"MIT": "Use it."`)
+  decide(inputs_from(inventory, house), "app", Product { ships })
 }
 
 test "each shipped component is credited once, in order of name, and texts are shared" {
@@ -44,26 +43,19 @@ test "every case that blocks a product is reported, with what brings it in" {
   ]
 }
 
-// An inventory whose products all ship the same 100 components. Each has its own text of MIT.
-fn shared_by(product_count: Int, text_for: fn(Int) -> Text) -> Inventory {
-  var inventory = Inventory { products: Map(), components: Map() }
-  for at in 0..100 {
-    inventory.components["c{at}"] = inventories.Component {
-      license: "MIT",
-      texts: Map.of_pairs([("mit", text_for(at))]),
-    }
-  }
-
-  for at in 0..product_count {
-    inventory.products["p{at}"] = Product { ships: inventory.components.keys() }
-  }
-
-  inventory
+// Inputs whose products all ship the same 100 components. Each has its own text of MIT.
+fn shared_by(product_count: Int, text_for: fn(Int) -> Text) -> Inputs {
+  ships = json.encode(List.filled_by(100, at => "c{at}"))
+  products = List.filled_by(product_count, at => "\"p{at}\": \{\"ships\": {ships}}")
+  shipped = List.filled_by(
+    100,
+    at => "\"c{at}\": \{\"license\": \"MIT\", \"texts\": \{\"MIT\": {json.quote(text_for(at))}}}",
+  )
+  inputs_from(inventory_json(products.join(", "), shipped.join(", ")), house)
 }
 
 test "40 products whose files come to 8 MB are decided in 24 MB" {
-  inventory = shared_by(40, at => "Copyright {at} " + "word ".repeat(400))
-  inputs = Inputs { inventory, policy: Frozen.of(policies.parse(`{"prefer": ["MIT"]}`)) }
+  inputs = shared_by(40, at => "Copyright {at} " + "word ".repeat(400))
   limits = tasks.Limits { memory: 24 << 20 }
   expect tasks.isolated(limits: limits, () => decide_all(inputs).size) == 40
 }
@@ -71,9 +63,8 @@ test "40 products whose files come to 8 MB are decided in 24 MB" {
 test "a decided product holds little more than its file will, however its texts are worded" {
   word = each("a ", "condition ")
   wording_count = each(1, 10, 100)  // The texts of one wording differ in spacing.
-  inventory =
+  inputs =
     shared_by(60, at => "{at % wording_count}{" ".repeat(at + 1)}{word.repeat(2000 / word.size)}")
-  inputs = Inputs { inventory, policy: Frozen.of(policies.parse(`{"prefer": ["MIT"]}`)) }
   :ready(one) = decide(inputs, "p0", inputs.inventory.products["p0"]) else panic("it was blocked")
   all_files = 60 * documents.notices_text("p0", one).size
 

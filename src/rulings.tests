@@ -1,53 +1,49 @@
 import random
+import ./fixtures { exception, finding, ruling, rulings_json, spelling }
 import ./policy as policies
 
-// Returns why these rulings are refused. Each has `why` in place of its reason.
-fn mistake_in(rulings: Str, forbid: Str = `["GPL"]`) -> Text? {
+// Returns why these rulings are refused.
+fn mistake_in(rulings: [Text], forbid: Str = `["GPL"]`) -> Text? {
   policy = policies.parse(`{"prefer": ["MIT"], "forbid": ` + forbid + "}")
-  _ = parse("\{{rulings.replace("why", `"reason": "Checked."`)}}", policy) catch e {
-    return e.message
-  }
-
+  _ = parse(rulings_json(rulings), policy) catch e { return e.message }
   none
 }
 
-test "there may be no rulings" { expect mistake_in("") is none }
+test "there may be no rulings" { expect mistake_in([]) is none }
 
 test "a ruling that's malformed is refused by name" {
   rulings = each(
     `"L-1": {"written": "A", "means": "B"}`,
-    `"L-1": {"means": "B", why}`,
-    `"L-1": {"written": "A", why}`,
-    `"L-1": {"written": "A", "means": "B", "note": "", why}`,
-    `"L-1": {"written": "A", "means": "B", "means": "C", why}`,
-    `"L-1": {"written": "A", "means": "B", why}, "L-1": {"written": "C", "means": "D", why}`,
+    ruling("L-1", `"means": "B"`),
+    ruling("L-1", `"written": "A"`),
+    ruling("L-1", `"written": "A", "means": "B", "note": ""`),
+    ruling("L-1", `"written": "A", "means": "B", "means": "C"`),
+    spelling("L-1", "A", means: "B") + ", " + spelling("L-1", "C", means: "D"),
     `"L-1": {"written": "A", "means": "B", "reason": " "}`,
     `"L-1": {"written": "A", "means": "B", "reason": "One.\nTwo."}`,
-    `"L-1\n": {"written": "A", "means": "B", why}`,
-    `"L-1": {"written": null, "means": "B", why}`,
-    `"L-1": {"component": null, "written": "A", "means": "B", why}`,
-    `"L-1": {"component": "", "written": "A", "means": "B", why}`,
+    spelling("L-1\n", "A", means: "B"),
+    ruling("L-1", `"written": null, "means": "B"`),
+    ruling("L-1", `"component": null, "written": "A", "means": "B"`),
+    ruling("L-1", `"component": "", "written": "A", "means": "B"`),
     `"L-1": "MIT"`,
   )
-  expect mistake_in(rulings) is some(message) and message.starts_with("L-1")
+  expect mistake_in([rulings]) is some(message) and message.starts_with("L-1")
 }
 
 test "a ruling needs a name" {
-  expect mistake_in(each(`""`, `" "`) + `: {"written": "A", "means": "B", why}`) is some(message)
+  expect mistake_in([spelling(each("", " "), "A", means: "B")]) is some(message)
     and message.ends_with("its name must be one line, and not blank")
 }
 
 test "what a ruling means has to be readable, but may be forbidden" {
-  expect mistake_in(`"L-1": {"written": "A", "means": "B/C", why}`)
+  expect mistake_in([spelling("L-1", "A", means: "B/C")])
     == `L-1: can't read "B/C": expected AND or OR at character 2`
-  expect mistake_in(`"L-1": {"written": "A", "means": "", why}`)
+  expect mistake_in([spelling("L-1", "A", means: "")])
     == `L-1: can't read "": expected a license's name at character 1`
-  expect mistake_in(`"L-1": {"written": "GPLv3", "means": "GPL", why}`) is none
+  expect mistake_in([spelling("L-1", "GPLv3", means: "GPL")]) is none
 }
 
-fn spelling_of(written: Str, name: Str = "L-1") -> Text {
-  "\"{name}\": \{\"written\": {json.quote(written)}, \"means\": \"MIT\", why}"
-}
+fn spelling_of(written: Str) -> List<Text> { [spelling("L-1", written, means: "MIT")] }
 
 test "a spelling can't stand for a blank license, or a forbidden one" {
   expect mistake_in(spelling_of(each("", " \n", "\u{feff}")))
@@ -132,30 +128,25 @@ test "a spelling that can't be read is refused just when a forbidden name stands
 }
 
 test "two spellings clash only if they're for the same bytes" {
-  first = spelling_of("Apache 2.0")
-  expect mistake_in(first + "," + spelling_of("Apache 2.0", "L-2"))
+  first = spelling("L-1", "Apache 2.0", means: "MIT")
+  expect mistake_in([first, spelling("L-2", "Apache 2.0", means: "MIT")])
     == `L-2: L-1 is already a spelling of "Apache 2.0"`
-  expect mistake_in(first + "," + spelling_of(each("apache 2.0", "Apache 2.0 "), "L-2")) is none
+  similar = each("apache 2.0", "Apache 2.0 ")
+  expect mistake_in([first, spelling("L-2", similar, means: "MIT")]) is none
 }
 
 test "a component has at most one finding, which may be for any field" {
-  first = `"L-1": {"component": "zip", "written": "", "means": "MIT", why}, `
-  expect mistake_in(first + `"L-2": {"component": "zip", "written": "B", "means": "MIT", why}`)
+  first = finding("L-1", "zip", "", means: "MIT")
+  expect mistake_in([first, finding("L-2", "zip", "B", means: "MIT")])
     == `L-2: L-1 is already a finding for "zip"`
-  expect mistake_in(first + `"L-2": {"component": "Zip", "written": "GPL", "means": "MIT", why}`)
-    is none
-}
-
-fn exception_of(allow: Str, products: Str = `["app"]`) -> Text {
-  `"L-1": {"component": "font", "written": "A", why, "allow": `
-    + "\"{allow}\", \"products\": {products}}"
+  expect mistake_in([first, finding("L-2", "Zip", "GPL", means: "MIT")]) is none
 }
 
 test "a ruling has the fields of just one kind" {
   fields: List<Text> = [`"component": "zip"`, `"means": "B"`, `"allow": "B"`, `"products": ["app"]`]
   given = fields.filter(_ => each(false, true))
   is_one_kind = [[1], [0, 1], [0, 2, 3]].any(kind => given == kind.map(at => copy fields[at]))
-  expect mistake_in(`"L-1": {` + (given + [`"written": "A", why}`]).join(", "))
+  expect mistake_in([ruling("L-1", (given + [`"written": "A"`]).join(", "))])
     == if is_one_kind {
       none
     } else {
@@ -163,20 +154,24 @@ test "a ruling has the fields of just one kind" {
     }
 }
 
+fn exception_of(allow: Str, products: [Text] = ["app"]) -> List<Text> {
+  [exception("L-1", "font", "A", allow, products)]
+}
+
 test "an exception allows one license that isn't forbidden, in some product" {
-  expect mistake_in(exception_of(each("OFL", "mit", "GPL WITH Extra"), `["a/b", "a/b"]`)) is none
+  expect mistake_in(exception_of(each("OFL", "mit", "GPL WITH Extra"), ["a/b", "a/b"])) is none
   expect mistake_in(exception_of(" gpl")) == "L-1: gpl is forbidden, so it can't be allowed"
   allow = each("", "A OR B", "(A)", "Apache 2.0")
   expect mistake_in(exception_of(allow)) == "L-1: \"{allow}\" isn't the name of one license"
-  expect mistake_in(exception_of("OFL", "[]")) == "L-1: it names no products"
-  expect mistake_in(exception_of("OFL", `[" "]`))
+  expect mistake_in(exception_of("OFL", [])) == "L-1: it names no products"
+  expect mistake_in(exception_of("OFL", [" "]))
     == "L-1.products[0]: line 1: must be one line, and not blank"
 }
 
 test "a component has at most one exception for a license" {
-  second =
-    `, "L-2": {"component": "font", "written": "B", "allow": "ofl", "products": ["sdk"], why}`
-  expect mistake_in(exception_of("OFL") + second) == `L-2: L-1 already allows ofl for "font"`
-  expect mistake_in(exception_of("MPL") + second) is none
-  expect mistake_in(exception_of("OFL") + second.replace("font", "icons")) is none
+  for_font = exception("L-2", "font", "B", allow: "ofl", products: ["sdk"])
+  for_icons = exception("L-2", "icons", "B", allow: "ofl", products: ["sdk"])
+  expect mistake_in(exception_of("OFL") + [for_font]) == `L-2: L-1 already allows ofl for "font"`
+  expect mistake_in(exception_of("MPL") + [for_font]) is none
+  expect mistake_in(exception_of("OFL") + [for_icons]) is none
 }
