@@ -81,7 +81,7 @@ pub spec fn Credit.uses_text(self, at: Int) -> Bool {
   any terms in @terms { terms.text_at == at }
 }
 
-pub spec fn has_acceptable_choice(inputs: Inputs, product: Str, name: Line) -> Bool {
+spec fn has_acceptable_choice(inputs: Inputs, product: Str, name: Line) -> Bool {
   opaque
 
   inputs.inventory.components.get(name) is some(component)
@@ -96,6 +96,7 @@ pub spec fn has_acceptable_choice(inputs: Inputs, product: Str, name: Line) -> B
 pub spec fn is_in_order(inputs: Inputs, product: Str, name: Line) -> Bool {
   opaque
 
+  // This is why `of` and `decide` need no claim of their own about having no acceptable choice.
   claim if result { has_acceptable_choice(inputs, product, name) }
 
   inputs.inventory.components.get(name) is some(component)
@@ -133,7 +134,6 @@ pub fn of(inputs: Inputs, product: Str, name: Line, edit wordings: Wordings) -> 
     result.name == name and result.is_right(inputs, product, wordings.texts)
   }
 
-  claim if not has_acceptable_choice(inputs, product, name) { fails }
   claim succeeds == is_in_order(inputs, product, name)
   claim (old wordings.texts).is_prefix_of(wordings.texts)
   claim if succeeds {

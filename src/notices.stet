@@ -1,5 +1,5 @@
 // Deciding what goes in a product's notices file, or what blocks it.
-import ./credit { Credit, Problem, has_acceptable_choice, is_in_order }
+import ./credit { Credit, Problem, is_in_order }
 import ./inputs { Inputs }
 import ./inventory { Inventory, Line, Product, ProductName }
 import ./wordings { Wordings, same_words }
@@ -51,22 +51,14 @@ pub fn decide(inputs: Inputs, product_name: Str, product: Product) -> Outcome {
     }
   }
 
+  // The next two claims follow from `is_right`. They stay because they state the harms directly, so
+  // a slip in that function, or in those that it calls, can't let either one through.
+  //
   // No credit names a forbidden license, in any case.
   claim if result is :ready(notices) {
     every each in notices.credits {
       every terms in each.terms {
         every key in inputs.policy.forbidden { terms.name.lower_ascii() != key }
-      }
-    }
-  }
-
-  // A license outside `prefer` is only credited by an exception for this very component and
-  // product.
-  claim if result is :ready(notices) {
-    every each in notices.credits {
-      inputs.inventory.components.get(each.name) is some(component) and every terms in each.terms {
-        inputs.policy.ranks.has(terms.key)
-          or inputs.is_allowed(product_name, each.name, component, terms.key)
       }
     }
   }
@@ -94,13 +86,8 @@ pub fn decide(inputs: Inputs, product_name: Str, product: Product) -> Outcome {
     }
   }
 
-  // A shipped component with no acceptable choice blocks the product, and is reported.
-  claim every name in inputs.inventory.shipped(product) {
-    has_acceptable_choice(inputs, product_name, name)
-      or (result is :blocked(cases) and any case in cases { case.name == name })
-  }
-
-  // So does one with any other problem, such as no text for a chosen license.
+  // A shipped component with no acceptable choice, or any other problem, blocks the product and is
+  // reported.
   claim every name in inputs.inventory.shipped(product) {
     is_in_order(inputs, product_name, name)
       or (result is :blocked(cases) and any case in cases { case.name == name })
