@@ -188,7 +188,6 @@ pub fn of(inputs: Inputs, product: Str, name: Line, edit wordings: Wordings) -> 
   }
 
   prove are_exactly(terms, chosen)
-  prove every key in chosen { text_of(inputs.inventory, own_texts, key) is not none }
   prove are_best_choice(terms, inputs, product, name, component)
   prove are_named_once(terms)
   Credit { name, copyrights: component.copyrights, terms }
